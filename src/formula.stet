@@ -1,0 +1,208 @@
+// Reads a chemical formula into a tree of what it's made of.
+import scan { Scanner }
+import ./elements { Element }
+
+// An atom's count is none unless it's a fixed whole number. A part that may be absent is a choice
+// between that part and a vacancy. A bracket's own count isn't kept, as nothing asks for it.
+pub type Formula =
+  | atom(element: Element, count: Int?)
+  | vacancy
+  | chain(List<Formula>)
+  | choice(List<Formula>)
+
+pub data Unreadable { reason: Text }
+
+// The number that follows an element or a bracket, or comes before water.
+data Amount { count: Int? = 1, may_be_zero: Bool = false }
+
+const digits = ascii_set("0123456789")
+const spaces = ascii_set(" ")
+const signs = ascii_set("+-")
+const amount_signs = ascii_set("0123456789./-")
+
+pub fn parse(text: Str) -> Formula {
+  plain = plain_spelling(text)
+  var input = scan.new(plain)
+  formula = parse_choices(edit input) catch TooDeep(_) {
+    fail Unreadable { reason: "its brackets are nested too deeply" }
+  }
+
+  if not input.is_at_end() { fail unexpected(input, "expected an element") }
+  formula
+}
+
+// Gives each typeset sign its keyboard form. Superscripts are charges, which nothing here uses.
+fn plain_spelling(text: Str) -> Text {
+  var plain = ""
+  for char in text.chars {
+    match char {
+      '₀'..='₉' => plain.add_int(Int(char) - Int('₀'))
+      '⁰' | '¹' | '²' | '³' | '⁴'..='⁻' | '_' | 'Σ' => {}
+      '·' | '•' | '∙' | '⋅' => plain.add("*")
+      '–' | '−' | '₋' => plain.add("-")
+      '₊' => plain.add("+")
+      'ₓ' => plain.add("x")
+      'ₙ' => plain.add("n")
+      '☐' | '◻' | '▢' => plain.add("□")
+      else => plain.push_char(if char.is_space() { ' ' } else { char })
+    }
+  }
+
+  plain
+}
+
+fn unexpected(input: Scanner, problem: Str) -> Unreadable {
+  place = if input.is_at_end() { "the end" } else { "\"{input.rest}\"" }
+  Unreadable { reason: "{problem} at {place}" }
+}
+
+// Reads interchangeable parts, such as `OH,F`.
+fn parse_choices(edit input: Scanner) -> Formula {
+  max_depth 64  // Real formulas nest three or four deep. This only protects the stack.
+
+  var options: List<Formula> = [parse_sections(edit input)]
+  while input.eat(",") { options.push(parse_sections(edit input)) }
+  if options.size == 1 { options[0] } else { :choice(options) }
+}
+
+// Reads parts that are joined by dots, such as `CaSO4·2H2O`.
+fn parse_sections(edit input: Scanner) -> Formula {
+  var sections = List<Formula>()
+  loop {
+    input.skip_while(spaces)
+    amount = parse_amount(edit input, is_leading: true)
+    sections.push(with_presence(parse_chain(edit input), amount))
+    if not input.eat("*") and not input.eat(".") { return chain_of(sections) }
+  }
+}
+
+fn parse_chain(edit input: Scanner) -> Formula {
+  var parts = List<Formula>()
+  loop {
+    input.skip_while(spaces)
+    part = parse_part(edit input) else break
+    skip_charge(edit input)
+    amount = parse_amount(edit input, is_leading: false)
+    skip_charge(edit input)
+    parts.push(with_presence(with_count(part, amount.count), amount))
+  }
+
+  if parts.is_empty() { fail unexpected(input, "expected an element") }
+  chain_of(parts)
+}
+
+// Reads an element, a vacancy or a bracket, or returns none if something else comes next.
+fn parse_part(edit input: Scanner) -> Formula? {
+  if input.eat("□") or input.eat("[]") { return :vacancy }
+  for (open, close) in [("(", ")"), ("[", "]"), ("\{", "}")] {
+    if input.eat(open) {
+      inner = parse_choices(edit input)
+      if not input.eat(close) { fail unexpected(input, "expected \"{close}\"") }
+      return inner
+    }
+  }
+
+  if input.peek_byte() is not some('A'..='Z') { return none }
+  for size in [3, 2, 1] {
+    symbol = input.rest.first_bytes(size)
+    element = elements.from_symbol(symbol) else continue
+
+    // A mistyped symbol, such as Fn or Ci, mustn't pass for a shorter one.
+    if input.rest.get(symbol.size) is some('a'..='w') { break }
+    _ = input.eat(symbol)
+    return :atom(element, 1)
+  }
+
+  fail unexpected(input, "unknown element")
+}
+
+// Skips a charge, such as `2+`, `-` or `^3+^`.
+fn skip_charge(edit input: Scanner) {
+  var ahead = input
+  has_caret = ahead.eat("^")
+  if ahead.eat_while(digits).size > 1 or ahead.eat_while(signs).is_empty() { return }
+  if has_caret {
+    _ = ahead.eat("^")
+  } else if continues_amount(input.rest[ahead.offset() - input.offset() - 1..]) {
+    return
+  }
+
+  input = ahead
+}
+
+// Whether a sign joins two terms, as in `1-x`, `1+x` and `2-3`. In `Fe2+3` it ends a charge.
+fn continues_amount(rest: Str) -> Bool {
+  match rest.bytes {
+    ['+' | '-', 'n' | 'x'..='z', ..] | ['-', '0'..='9', ..] => true
+    ['+', '0'..='9', 'x'..='z', ..] => true
+    else => false
+  }
+}
+
+// Reads an amount such as `2`, `0.5`, `1/2`, `2-3`, `n` or `(1-x)`. If there's none, it's 1.
+fn parse_amount(edit input: Scanner, is_leading: Bool) -> Amount {
+  var ahead = input
+  is_bracketed = ahead.eat("(")
+  start = ahead.offset()
+  first = eat_term(edit ahead, is_leading or is_bracketed)
+  if first.is_empty() { return Amount {} }
+  while continues_amount(ahead.rest) {
+    _ = ahead.eat_while(signs)
+    _ = eat_term(edit ahead, is_leading or is_bracketed)
+  }
+
+  whole = ahead.text_since(start)
+  if is_bracketed and not ahead.eat(")") { return Amount {} }
+
+  // This catches the digit typed for the letter, as in Si02.
+  if whole == "0" or whole.bytes is ['0', '0'..='9', ..] {
+    fail unexpected(input, "expected the letter O or an amount above zero")
+  }
+
+  input = ahead
+  is_variable = first.bytes.any(byte => byte is 'x'..='z')
+  Amount { count: whole.to_int(), may_be_zero: is_variable or first.to_float() == 0.0 }
+}
+
+// Reads a number, a variable or both, such as `0.5`, `x`, `2x` or `x/2`.
+fn eat_term(edit input: Scanner, is_point_decimal: Bool) -> Str {
+  start = input.offset()
+  number = input.eat_while(digits)
+  if not number.is_empty() and input.rest.bytes is ['.', '0'..='9', ..] {
+    if is_point_decimal or number == "0" or not is_water(input.rest[1..]) {
+      _ = input.eat(".")
+      input.skip_while(digits)
+    }
+  }
+
+  _ = input.eat("n") or input.eat("x") or input.eat("y") or input.eat("z")
+  if input.offset() > start and input.rest.bytes is ['/', '1'..='9', ..] {
+    _ = input.eat("/")
+    input.skip_while(digits)
+  }
+
+  input.text_since(start)
+}
+
+// A typewriter has no raised dot, so the period in `CaSO4.2H2O` isn't a decimal point.
+fn is_water(rest: Str) -> Bool {
+  after_amount = rest[rest.skip(0, amount_signs)..]
+  after_amount.starts_with("H2O") or after_amount.starts_with("(H2O)")
+}
+
+fn chain_of(take parts: List<Formula>) -> Formula {
+  if parts.size == 1 { parts[0] } else { :chain(parts) }
+}
+
+// A count after interchangeable atoms belongs to each, so that `(Si,Al)2O7` can hold `Si2O7`.
+fn with_count(part: Formula, count: Int?) -> Formula {
+  match part {
+    :atom(element, some(1)) => :atom(element, count)
+    :choice(options) => :choice(options.map(option => with_count(option, count)))
+    :atom(_, _) | :vacancy | :chain(_) => part
+  }
+}
+
+fn with_presence(take part: Formula, amount: Amount) -> Formula {
+  if amount.may_be_zero { :choice([part, :vacancy]) } else { part }
+}

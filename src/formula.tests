@@ -1,0 +1,92 @@
+// Spells out the tree, with a bracket for each chain and a ? for a count that isn't a whole number.
+fn outline(formula: Formula) -> Text {
+  match formula {
+    :atom(element, some(1)) => "{elements.symbol(element)}"
+    :atom(element, some(count)) => "{elements.symbol(element)}{count}"
+    :atom(element, none) => "{elements.symbol(element)}?"
+    :vacancy => "□"
+    :chain(parts) => "[{parts.map(part => outline(part)).join(" ")}]"
+    :choice(options) => "({options.map(option => outline(option)).join("|")})"
+  }
+}
+
+fn read_as(text: Str) -> Text {
+  formula = parse(text) catch e { return e.reason }
+  outline(formula)
+}
+
+test "elements, counts and brackets" {
+  expect read_as("Au") == "Au"
+  expect read_as("CO") == "[C O]" and read_as("Co") == "Co"
+  expect read_as("CaMg(CO3)2") == "[Ca Mg [C O3]]"
+  expect read_as("K\{Al2[Si3AlO10]}(OH)2") == "[K [Al2 [Si3 Al O10]] [O H]]"
+  expect read_as(" Ca (REE) F5 ") == "[Ca REE F5]"
+  expect read_as("Be₃Al₂Si₆O₁₈") == "[Be3 Al2 Si6 O18]"
+}
+
+test "water, however its dot is typed" {
+  dot = each("·", "•", "⋅", "*", ".", " · ", " . ")
+  amount = each("", "2", "12", "0.5", "1/2", "10-12", "2.5–3", "n")
+  expect read_as("CaSO4{dot}{amount}H2O") == "[[Ca S O4] [H2 O]]"
+  expect read_as("CaSO4{dot}{amount}(H2O)") == "[[Ca S O4] [H2 O]]"
+}
+
+test "interchangeable elements and vacancies" {
+  expect read_as("(Mg,Fe)2SiO4") == "[(Mg2|Fe2) Si O4]"
+  expect read_as("Ca5(PO4)3(F, Cl, OH)") == "[Ca5 [P O4] (F|Cl|[O H])]"
+  expect read_as("(☐,Na)[]Mg") == "[(□|Na) □ Mg]"
+  expect read_as("Au,Ag") == "(Au|Ag)"
+}
+
+test "amounts that vary" {
+  expect read_as(each("Fe1-xS", "Fe(1-x)S", "Fe₁₋ₓS", "Fe1+xS", "Fe0.9S", "Fe2-3S")) == "[Fe? S]"
+  expect read_as(each("NaxS", "Na2xS", "Nax/2S", "Na0-2S", "Na0.0-0.3S")) == "[(Na?|□) S]"
+  expect read_as("SiO2·0-2H2O") == "[[Si O2] ([H2 O]|□)]"
+  expect read_as("3CaO·Al2O3") == "[[Ca O] [Al2 O3]]"
+}
+
+test "a charge isn't a count" {
+  text = each("Fe2+Fe3+2O4", "Fe²⁺Fe³⁺₂O₄", "Fe^2+^Fe^3+^_2_O_4_", "Fe++Fe+++2O4")
+  expect read_as(text) == "[Fe Fe2 O4]"
+  expect read_as("(NH4)+Cl-") == "[[N H4] Cl]"
+}
+
+test read_as {
+  ""           => "expected an element at the end"
+  "Ca(CO3"     => `expected ")" at the end`
+  "Ca(CO3]"    => `expected ")" at "]"`
+  "CaCO3)"     => `expected an element at ")"`
+  "(Fe,)S"     => `expected an element at ")S"`
+  "CaSO4·"     => "expected an element at the end"
+  "CaSO4 2H2O" => `expected an element at "2H2O"`
+  "NaCi"       => `unknown element at "Ci"`
+  "FnS"        => `unknown element at "FnS"`
+  "quartz"     => `expected an element at "quartz"`
+  "Si02"       => `expected the letter O or an amount above zero at "02"`
+}
+
+expect read_as("(".repeat(5000)) == "its brackets are nested too deeply"
+
+table Piece | text: Str {
+  iron      | "Fe"
+  water     | "H2O"
+  open      | "("
+  close     | ")"
+  comma     | ","
+  period    | "."
+  zero      | "0"
+  two       | "2"
+  plus      | "+"
+  minus     | "-"
+  caret     | "^"
+  unknown   | "x"
+  vacancy   | "□"
+  accent    | "é"
+}
+
+test "a formula that's accepted keeps every element that was written" (pieces: List<Piece>) {
+  text = pieces.map(piece => piece.text).join("")
+  formula = parse("Cu{text}") catch _ { return }
+  expect outline(formula).count("Fe") == text.count("Fe")
+  expect outline(formula).count("O") == text.count("O")
+}
