@@ -1,0 +1,59 @@
+// What the readers of the curator's four files share.
+import csv
+import unicode
+
+pub data Mistake { line: Int, problem: Text }
+
+// A reader goes on past a mistake where it can, so that they can all be mended in one sitting.
+pub data Mistakes { list: List<Mistake> }
+
+pub fn refuse_any(mistakes: [Mistake]) {
+  if not mistakes.is_empty() {
+    fail Mistakes { list: mistakes.sorted_by(each => each.line) }
+  }
+}
+
+// Trims the text, and leaves one space between words.
+pub fn tidy(text: Str) -> Text { unicode.words(text).join(" ") }
+
+// Two names are the same if they differ only in case and spacing.
+pub fn name_key(name: Str) -> Text { unicode.name_key(tidy(name)) }
+
+// Splits a list of names, and drops the empty ones.
+pub fn split_names(text: Str, separator: Ascii) -> List<Text> {
+  text.split(separator).map(name => tidy(name)).filter(name => not name.is_empty())
+}
+
+pub data Row { line: Int, cells: List<Text> }
+
+// Returns the tidied cells of the named columns, in that order, for each row that isn't blank.
+pub fn read_sheet(text: Str, columns: [Str]) -> List<Row> {
+  read_rows(text, columns) catch csv.ParseError(e) {
+    fail Mistakes { list: [Mistake { line: e.line, problem: "{e.kind.message()}" }] }
+  }
+}
+
+fn read_rows(text: Str, columns: [Str]) -> List<Row> {
+  // Only the header is a safe guide, since the cells have commas and semicolons of their own.
+  header = text.trim_start().cut('\n').0
+  var reader = csv.named_reader(text, csv.guess_separator(header))
+  reader.rename_columns(name => name_key(name))
+
+  var positions = List<Int>(), mistakes = List<Mistake>()
+  for column in columns {
+    match reader.names.find_where(name => name == column) {
+      some(position) => positions.push(position)
+      none => mistakes.push(Mistake { line: 1, problem: "there's no column named \"{column}\"" })
+    }
+  }
+
+  refuse_any(mistakes)
+
+  var rows = List<Row>()
+  while reader.next() {
+    if reader.row.all(cell => unicode.trim(cell).is_empty()) { continue }
+    rows.push(Row { line: reader.line, cells: positions.map(at => tidy(reader.row[at])) })
+  }
+
+  rows
+}
