@@ -57,3 +57,14 @@ fn read_rows(text: Str, columns: [Str]) -> List<Row> {
 
   rows
 }
+
+// Returns each line that isn't blank or a comment, with its number.
+pub fn content_lines(text: Str) -> List<(Int, Str)> {
+  var lines = List<(Int, Str)>()
+  for index, line in text.trim_prefix("\u{feff}").lines() {
+    content = unicode.trim(line)
+    if not content.is_empty() and not content.starts_with("#") { lines.push((index + 1, line)) }
+  }
+
+  lines
+}
