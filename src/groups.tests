@@ -1,0 +1,68 @@
+import ./chemistry { Composition }
+
+fn how_often(text: Str, wanted: Str) -> Str {
+  whole = formula.parse(text)
+  groups = wanted.words().map(word => read_group(word) else panic("the test's groups are valid"))
+  if has_any(whole, groups, :always) { return "always" }
+  if has_any(whole, groups, :sometimes) { "sometimes" } else { "never" }
+}
+
+test how_often {
+  "CaCO3", "CO3"                 => "always"
+  "Cu3(CO3)2(OH)2", "CO3"        => "always"
+  "CaC2O4·H2O", "CO3"            => "never"
+  "Co3O4", "CO3"                 => "never"
+  "AlOOH", "OH"                  => "always"
+  "CaSO4·2H2O", "OH"             => "never"
+  "MgO·H2O", "OH"                => "never"
+  "CaSO4.2H2O", "H2O"            => "always"
+  "S8", "S"                      => "always"
+  "FeS", "S2"                    => "never"
+  "Pb5(PO4,AsO4)3Cl", "PO4"      => "sometimes"
+  "Pb5(PO4,AsO4)3Cl", "PO4 AsO4" => "always"
+  "Pb5[(P,As)O4]3Cl", "PO4"      => "sometimes"
+  "Pb5[(P,As)O4]3Cl", "PO4 AsO4" => "always"
+  "Ca2(Si,Al)2O7", "Si2O7"       => "sometimes"
+  "Ca5(PO4)3(F,Cl,OH)", "F Cl"   => "sometimes"
+}
+
+expect read_group(each("", "Qz", "(F,Cl)", "Ca(OH)2", "Fex", "Fe0.5")) is none
+
+type Few = Int where 0 <= it < 3
+type Step = atom(Few) | vacancy | join | offer
+
+// Builds a formula on a stack, and beside it a plain list of every way to make its choices.
+test "agrees with trying every choice" (steps: List<Step>, first: Few, second: Few) {
+  var whole: Formula = :atom(0, 1), ways: List<List<Int>> = [[0]]
+  var stack = List<(Formula, List<List<Int>>)>()
+  for step in steps.first_items(16) {
+    if step is :atom(_) | :vacancy { stack.push((whole, ways)) }
+    match step {
+      :atom(element) => {
+        whole = :atom(element, 1)
+        ways = [[element]]
+      }
+      :vacancy => {
+        whole = :vacancy
+        ways = [[]]
+      }
+      :join => if stack.pop() is some((other, other_ways)) {
+        whole = :chain([other, whole])
+        ways = other_ways.flat_map(left => ways.map(right => left + right))
+      }
+      :offer => if stack.pop() is some((other, other_ways)) {
+        whole = :choice([other, whole])
+        ways = other_ways + ways
+      }
+    }
+
+    groups: List<Group> = [first, second].map(element => [Atom { element, count: none }])
+    expect has_any(whole, groups, :always) == ways.all(way => way.has(first) or way.has(second))
+    expect has_any(whole, groups, :sometimes) == ways.any(way => way.has(first) or way.has(second))
+
+    composition = Composition.of(whole)
+    uses = ways.count(way => way.has(first))
+    expect composition.required.has(first) == (uses == ways.size)
+    expect composition.optional.has(first) == (0 < uses < ways.size)
+  }
+}
