@@ -11,6 +11,12 @@ pub type Certainty = always | sometimes
 
 // Reads a group such as `CO3`. An element by itself, as in `Si`, may have any count.
 pub fn read_group(text: Str) -> Group? {
+  // A formula may have spaces and charges, but here `F Cl` or `Fe2+` wouldn't mean what it seems
+  // to.
+  if not text.char_list().all(char => char is 'A'..='Z' | 'a'..='z' | '0'..='9' | '₀'..='₉') {
+    return none
+  }
+
   parsed = formula.parse(text) catch _ { return none }
   match parsed {
     :atom(element, some(count)) => [Atom { element, count: if count == 1 { none } else { count } }]

@@ -26,7 +26,7 @@ test how_often {
   "Ca5(PO4)3(F,Cl,OH)", "F Cl"   => "sometimes"
 }
 
-expect read_group(each("", "Qz", "(F,Cl)", "Ca(OH)2", "Fex", "Fe0.5")) is none
+expect read_group(each("", "Qz", "(F,Cl)", "Ca(OH)2", "Fex", "Fe0.5", "F Cl", "Fe2+")) is none
 
 type Few = Int where 0 <= it < 3
 type Step = atom(Few) | vacancy | join | offer

@@ -142,6 +142,12 @@ fn find_broken_links(entries: [Entry], rows_named: Map<Text, List<Int>>) -> List
   mistakes
 }
 
+// Finds a species by its current name alone.
+pub fn Reference.find_species(self, name: Str) -> SpeciesId? {
+  key = name_key(name)
+  (try @meanings.get(key)).candidates.first_where(id => name_key(@species[id].name) == key)
+}
+
 // Says what a name on a label means.
 pub fn Reference.resolve(self, name: Str) -> Resolution {
   meaning = @meanings.get(name_key(name)) else return :unknown

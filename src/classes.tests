@@ -1,0 +1,79 @@
+const rules = """
+  # The order matters.
+  Oxides: species quartz; Limonite
+  Elements: uncombined
+  Alloys: only Fe, Ni
+  Silicates: has Si and has O
+  Carbonates: has CO3
+  Hydrous sulfates: has SO4 and has H2O
+  Sulfates: has SO4
+  Sulfides: has S, Se, Te and lacks O
+  Perhaps fluorides: may have F and not has F
+  OXIDES: has O
+  """
+
+fn reference_with(formula: Str) -> Reference {
+  Reference.read("""
+    name,status,formula,refers to
+    Sample,species,"{formula}",
+    Quartz,species,SiO2,
+    Limonite,species,,
+    Amethyst,variety,,Quartz
+    """)
+}
+
+fn class_of(formula: Str) -> Text {
+  reference = reference_with(formula)
+  classes = Classes.read(rules, reference)
+  classes.names[classes.classify(reference.species[0])]
+}
+
+test class_of {
+  "S8"              => "Elements"
+  "(Au,Ag)"         => "Elements"
+  "Ni3Fe"           => "Alloys"
+  "Ni3(Fe,Co)"      => "(no class)"
+  "Ca5(SiO4)2(CO3)" => "Silicates"
+  "CaCO3"           => "Carbonates"
+  "CaSO4·2H2O"      => "Hydrous sulfates"
+  "CaSO4"           => "Sulfates"
+  "Pb(S,Se)"        => "Sulfides"
+  "Sb2S2(O,S)"      => "(no class)"
+  "Mg(OH,F)2"       => "Perhaps fluorides"
+  "BiOF"            => "Oxides"
+  ""                => "(no class)"
+}
+
+test "a rule that names a species goes ahead of the chemistry below it, and needs no formula" {
+  reference = reference_with("Au")
+  classes = Classes.read(rules, reference)
+  expect classes.names[0] == "Oxides" and classes.names.size == 10
+  expect reference.species.map(species => classes.classify(species)) == [1, 0, 0]
+}
+
+test "otherwise takes every species that has a formula" {
+  reference = reference_with("Au")
+  classes = Classes.read("Oxides: has O\nOthers: otherwise", reference)
+  expect reference.species.map(species => classes.names[classes.classify(species)])
+    == ["Others", "Oxides", "(no class)"]
+}
+
+fn mistakes_in(text: Str) -> Text {
+  _ = Classes.read(text, reference_with("Au")) catch e {
+    return e.list.map(each => "{each.line}: {each.problem}").join(" | ")
+  }
+
+  ""
+}
+
+test mistakes_in {
+  ""                       => ""
+  "Oxides\n: has O"        => "1: expected a class, a colon and a condition | 2: expected the name of a class"
+  "A: with O"              => `1: expected has, may have, lacks, only or uncombined at "with O"`
+  "A: has O and S"         => `1: expected has, may have, lacks, only or uncombined at "S"`
+  "A: has O or S"          => `1: "O or S" isn't an element, or a group such as CO3`
+  "A: has F Cl"            => `1: "F Cl" isn't an element, or a group such as CO3`
+  "A: only Fe,"            => `1: "" isn't an element`
+  "A: species Amethyst"    => "1: Amethyst isn't a listed species"
+  "A: otherwise\nB: has O" => `2: no species gets past the "otherwise" above this rule`
+}
