@@ -1,0 +1,52 @@
+// The curator's four files, once they've been read, and the counts that every section shares.
+import text_search
+import ./catalog { Specimen }
+import ./classes { ClassId, Classes }
+import ./places { Places }
+import ./reference { Reference, SpeciesId }
+import ./tally { Tally }
+
+pub type Collection {
+  pub readonly reference: Reference,
+  pub readonly classes: Classes,
+  pub readonly places: Places,
+  pub readonly specimens: List<Specimen>,
+  pub readonly class_of: List<ClassId>,  // By SpeciesId.
+  pub readonly by_species: Tally<SpeciesId>,
+  pub readonly by_class: Tally<ClassId>,
+}
+
+pub fn Collection.new(
+  take reference: Reference,
+  take classes: Classes,
+  take places: Places,
+  take specimens: List<Specimen>,
+) -> Collection {
+  claim result.specimens.size == (old specimens).size
+
+  // A specimen counts once under each of its species.
+  claim every id: SpeciesId {
+    result.by_species.of(id) == result.specimens.count(specimen => specimen.species.has(id))
+  }
+
+  // However many minerals they bear, no class has more specimens than the whole collection.
+  claim every class: ClassId { result.by_class.of(class) <= result.specimens.size }
+
+  class_of = reference.species.map(species => classes.classify(species))
+  by_species = tally.count(specimens, specimen => specimen.species)
+  by_class = tally.count(specimens, specimen => specimen.species.map(id => class_of[id]))
+  Collection { reference, classes, places, specimens, class_of, by_species, by_class }
+}
+
+pub fn Collection.species_name(self, id: SpeciesId) -> Str { @reference.species[id].name }
+
+pub fn Collection.class_name(self, id: SpeciesId) -> Str { @classes.names[@class_of[id]] }
+
+// Every listed species, in alphabetical order.
+pub fn Collection.listed(self) -> List<SpeciesId> {
+  List
+    .filled_by(@reference.species.size, id => id)
+    .sorted_by(id => text_search.fold(@species_name(id)))
+}
+
+pub fn Collection.is_held(self, id: SpeciesId) -> Bool { @by_species.of(id) > 0 }

@@ -1,0 +1,27 @@
+import ./catalog
+import ./classes { Classes }
+import ./collection { Collection }
+import ./places { Places }
+import ./reference { Reference }
+
+const species = """
+  name,status,formula,refers to
+  Quartz,species,SiO2,
+  Galena,species,PbS,
+  Sphalerite,species,"(Zn,Fe)S",
+  Pyrite,species,FeS2,
+  Gold,species,Au,
+  Amethyst,variety,,Quartz
+  Glance,old name,,Galena; Sphalerite
+  """
+
+const rules = "Sulfides: has S\nOxides: has O"
+const outline = "Europe\n  England\n    Cornwall\n  Spain\nAmerica\n  Peru\n  Chile"
+
+// A collection with these rows in its catalog, and the small lists above.
+pub fn collection_of(rows: Str) -> Collection {
+  reference = Reference.read(species)
+  places = Places.read(outline)
+  specimens = catalog.read("number,minerals,locality\n{rows}", reference, places)
+  Collection.new(reference, Classes.read(rules, reference), places, specimens)
+}

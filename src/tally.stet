@@ -1,0 +1,28 @@
+// Counts things under headings. Every count of specimens in the report is made here.
+
+pub type Tally<K: Key> { counts: Map<K, Int> }
+
+pub fn Tally.of(self, key: K) -> Int { @counts.get(key) else 0 }
+
+// The headings that have anything under them, in the order that they were first seen.
+pub fn Tally.keys<K: Key + Copy>(self) -> List<K> { @counts.keys() }
+
+pub fn count<T, K: Key + Copy + Owned>(items: [T], headings: pure fn(T) -> List<K>) -> Tally<K> {
+  // An item counts once under each of its headings, however often it gives that heading.
+  claim every key: K {
+    result.of(key) == items.count(item => headings(item).has(key))
+  }
+
+  var counts = Map<K, Int>()
+  for item in items {
+    for key in Set.of(headings(item)) { counts.increment(key) }
+  }
+
+  Tally { counts }
+}
+
+test "a word counts once under each of its letters" {
+  letters = count(["anna", "", "ban"], word => copy word.bytes)
+  expect letters.of('a') == 2 and letters.of('b') == 1 and letters.of('z') == 0
+  expect letters.keys() == ['a', 'n', 'b']
+}
