@@ -1,0 +1,62 @@
+// The report's totals, and its holdings by class and by species.
+import ./collection { Collection }
+import ./layout { count, numbers, words }
+import ./tally
+
+pub fn overview(collection: Collection) -> Text {
+  specimens = collection.specimens
+  listed = collection.listed()
+  rows: List<(Str, Int)> = [
+    ("Specimens", specimens.size),
+    ("  with one species", specimens.count(each => each.species.size == 1)),
+    ("  with several species", specimens.count(each => each.species.size > 1)),
+    ("  with no resolved species", specimens.count(each => each.species.is_empty())),
+    ("Species listed", listed.size),
+    ("  held", listed.count(id => collection.is_held(id))),
+    ("  held in a sole example", listed.count(id => collection.by_species.of(id) == 1)),
+  ]
+
+  layout.section("Mineral collection profile", layout.totals(rows))
+}
+
+pub fn by_class(collection: Collection) -> Text {
+  species = collection.listed()
+  listed = tally.count(species, id => [collection.class_of[id]])
+  held = tally.count(species.filter(id => collection.is_held(id)), id => [collection.class_of[id]])
+
+  var rows = List<List<Text>>()
+  for class, name in collection.classes.names {
+    if class == collection.classes.unclassified() and listed.of(class) == 0 { continue }
+    rows.push([
+      name,
+      count(collection.by_class.of(class)),
+      count(held.of(class)),
+      count(listed.of(class)),
+      layout.percent(held.of(class), listed.of(class)),
+      layout.bar(held.of(class), listed.of(class)),
+    ])
+  }
+
+  columns = [
+    words("Class"),
+    numbers("Specimens"),
+    numbers("Species held"),
+    numbers("Listed"),
+    numbers("Coverage"),
+    words(""),
+  ]
+  note = "A specimen counts once in each class that it has a species of.\n"
+  layout.section("Holdings by class", layout.table_of(columns, rows) + note)
+}
+
+pub fn by_species(collection: Collection) -> Text {
+  rows: List<List<Text>> = collection.listed().filter(id => collection.is_held(id)).map(id => [
+    collection.species_name(id),
+    count(collection.by_species.of(id)),
+    collection.class_name(id),
+    collection.reference.species[id].chemistry?.written else "",
+  ])
+
+  columns = [words("Species"), numbers("Specimens"), words("Class"), words("Formula")]
+  layout.section("Holdings by species", layout.table_of(columns, rows))
+}
