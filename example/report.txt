@@ -13,8 +13,8 @@ Holdings by class
 Class            Specimens  Species held  Listed  Coverage
 Native elements          3             3       6       50%  ##########----------
 Sulfides                 6             5      10       50%  ##########----------
-Oxides                  11             3       8       37%  ########------------
-Silicates                4             5      14       35%  ########------------
+Oxides                  11             3       8       38%  ########------------
+Silicates                4             5      14       36%  ########------------
 Phosphates               2             2       5       40%  ########------------
 Sulfates                 4             3       5       60%  ############--------
 Borates                  .             .       3        0%  --------------------
@@ -22,6 +22,41 @@ Carbonates               8             5       7       71%  ###############-----
 Halides                  3             1       3       33%  #######-------------
 (no class)               .             .       1        0%  --------------------
 A specimen counts once in each class that it has a species of.
+
+Holdings by region
+==================
+Region           Specimens  Share  Species
+Europe                  16    46%       15
+  England               11    31%       10
+  Czechia                1     3%        .
+  Germany                2     6%        4
+  Italy                  2     6%        3
+Africa                   5    14%        6
+  Namibia                4    11%        4
+  Morocco                1     3%        2
+Americas                 9    26%       10
+  United States          4    11%        6
+  Brazil                 5    14%        4
+Asia                     1     3%        1
+  Japan                  1     3%        1
+(no place)               4    11%        3
+
+Specimens by class and region
+=============================
+Region           Native elements  Sulfides  Oxides  Silicates  Phosphates  Sulfates  Carbonates  Halides
+Europe                         2         4       4          2           1         2           2        3
+  England                      .         4       3          .           1         1           1        3
+  Czechia                      .         .       .          .           .         .           .        .
+  Germany                      1         .       1          1           .         .           1        .
+  Italy                        1         .       .          1           .         1           .        .
+Africa                         .         .       .          .           1         1           4        .
+  Namibia                      .         .       .          .           .         .           4        .
+  Morocco                      .         .       .          .           1         1           .        .
+Americas                       1         .       5          2           .         1           2        .
+  United States                1         .       1          1           .         1           1        .
+  Brazil                       .         .       4          1           .         .           1        .
+Asia                           .         1       .          .           .         .           .        .
+  Japan                        .         1       .          .           .         .           .        .
 
 Holdings by species
 ===================

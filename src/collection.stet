@@ -50,3 +50,5 @@ pub fn Collection.listed(self) -> List<SpeciesId> {
 }
 
 pub fn Collection.is_held(self, id: SpeciesId) -> Bool { @by_species.of(id) > 0 }
+
+pub fn Collection.held_classes(self) -> List<ClassId> { @by_class.keys().sorted() }

@@ -25,3 +25,8 @@ pub fn collection_of(rows: Str) -> Collection {
   specimens = catalog.read("number,minerals,locality\n{rows}", reference, places)
   Collection.new(reference, Classes.read(rules, reference), places, specimens)
 }
+
+// A section's lines below its column titles, with one space between words.
+pub fn rows_of(section: Str) -> List<Text> {
+  section.lines()[3..].map(line => line.words().list().join(" "))
+}

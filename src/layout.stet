@@ -1,6 +1,7 @@
 // Lays out the report's sections as plain text.
 import unicode { Align }
 
+const page_width = 120
 const bar_width = 20
 
 pub data Column { title: Text, align: Align }
@@ -17,6 +18,33 @@ pub fn table_of(columns: [Column], rows: [List<Text>]) -> Text {
   unicode.format_table([titles] + rows, columns.map(column => column.align))
 }
 
+// Splits a table that's too wide for the page into several, which all begin with its first column.
+pub fn wide_table(columns: [Column], rows: [List<Text>]) -> Text {
+  if rows.is_empty() or columns.size < 2 { return table_of(columns, []) }
+
+  var panels = List<List<Int>>(), room = 0
+  for at in 1..columns.size {
+    width = column_width(columns, rows, at) + 2
+    if width > room {
+      panels.push([0])
+      room = page_width - column_width(columns, rows, 0)
+    }
+
+    panels[panels.size - 1].push(at)
+    room -= width
+  }
+
+  panels
+    .map(panel => table_of(panel.map(at => columns[at]), rows.map(row => panel.map(at => row[at]))))
+    .join("\n")
+}
+
+fn column_width(columns: [Column], rows: [List<Text>], at: Int) -> Int {
+  var width = unicode.display_width(columns[at].title)
+  for row in rows { width = max(width, unicode.display_width(row[at])) }
+  width
+}
+
 pub fn totals(rows: [(Str, Int)]) -> Text {
   unicode.format_table(rows.map(((label, total)) => [label, total.with_commas()]), [:left, :right])
 }
@@ -29,8 +57,10 @@ pub fn count(number: Int) -> Text {
 // Only the whole is shown as 100%, and only nothing as 0%.
 pub fn percent(part: Int, whole: Int) -> Text {
   if whole == 0 { return "" }
-  rounded_down = part * 100 / whole
-  if part > 0 and rounded_down == 0 { "<1%" } else { "{rounded_down}%" }
+  rounded = (part * 200 + whole) / (whole * 2)
+  if rounded == 0 and part > 0 { return "<1%" }
+  if rounded == 100 and part < whole { return ">99%" }
+  "{rounded}%"
 }
 
 pub fn bar(part: Int, whole: Int) -> Text {
@@ -45,6 +75,14 @@ test percent {
   0, 0     => ""
   0, 5     => "0%"
   1, 500   => "<1%"
-  499, 500 => "99%"
+  499, 500 => ">99%"
+  2, 3     => "67%"
   5, 5     => "100%"
+}
+
+test "a wide table is split, and keeps every column" {
+  titles = ["a", "b", "c"].map(letter => letter.repeat(50))
+  lines = wide_table([words("Name")] + titles.map(title => words(title)), [["x", "1", "2", "3"]])
+  expect lines.lines().map(line => line.words().list().join(" "))
+    == ["Name {titles[0]} {titles[1]}", "x 1 2", "", "Name {titles[2]}", "x 3"]
 }

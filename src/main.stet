@@ -12,11 +12,14 @@ import ./report
 
 // Summarizes a mineral catalog by species, chemistry and locality.
 data Options {
-  catalog: cli.File,  // the catalog: CSV with number, minerals and locality
-  species: cli.File,  // the reference list: CSV with name, status, formula and refers to
-  places: cli.File,   // the hierarchy of places, as an indented outline
-  rules: cli.File,    // the rules that give each species a class
+  catalog: cli.File,    // the catalog: CSV with number, minerals and locality
+  species: cli.File,    // the reference list: CSV with name, status, formula and refers to
+  places: cli.File,     // the hierarchy of places, as an indented outline
+  rules: cli.File,      // the rules that give each species a class
+  depth: Positive = 2,  // how many levels of places count as regions
 }
+
+type Positive = Int where it >= 1
 
 Options is cli.Cli {
   catalog as "CATALOG",
@@ -49,7 +52,7 @@ fn run(options: Options) {
   places = load(options.places, text => Places.read(text))
   specimens = load(options.catalog, text => catalog.read(text, reference, places))
 
-  profile = report.write(Collection.new(reference, classes, places, specimens))
+  profile = report.write(Collection.new(reference, classes, places, specimens), options.depth)
   io.with_stdout(printer => printer(profile)) catch e {
     fail Refusal { exit_code: output_lost_code, messages: ["the report is incomplete: {e.text()}"] }
   }

@@ -1,11 +1,15 @@
 // Puts the report's sections together.
 import ./collection { Collection }
 import ./holdings
+import ./regions { Regions }
 
-pub fn write(collection: Collection) -> Text {
+pub fn write(collection: Collection, depth: Int) -> Text {
+  counts = Regions.of(collection, depth)
   [
     holdings.overview(collection),
     holdings.by_class(collection),
+    regions.by_region(collection, counts),
+    regions.by_class_and_region(collection, counts),
     holdings.by_species(collection),
   ].join("\n")
 }

@@ -1,0 +1,81 @@
+// The report's holdings by region, and by class within each region.
+import ./catalog { Specimen }
+import ./classes { ClassId }
+import ./collection { Collection }
+import ./layout { count, numbers, words }
+import ./places { PlaceId }
+import ./tally { Tally }
+
+// A region is a place in the outline's top levels. It holds all that's found inside it.
+pub type Regions {
+  pub readonly all: List<PlaceId>,
+  pub readonly specimens: Tally<PlaceId>,
+  pub readonly species: Tally<PlaceId>,
+  pub readonly by_class: Tally<(PlaceId, ClassId)>,
+}
+
+pub fn Regions.of(collection: Collection, depth: Int) -> Regions {
+  places = collection.places.all
+  held = tally.count(collection.specimens, specimen => {
+    regions_of(specimen, collection, depth)
+      .flat_map(region => specimen.species.map(id => (region, id)))
+  })
+
+  Regions {
+    all: List.filled_by(places.size, id => id).filter(id => places[id].depth <= depth),
+    specimens: tally.count(collection.specimens, each => regions_of(each, collection, depth)),
+    species: tally.count(held.keys(), ((region, _)) => [region]),
+    by_class: tally.count(collection.specimens, specimen => {
+      regions_of(specimen, collection, depth)
+        .flat_map(region => specimen.species.map(id => (region, collection.class_of[id])))
+    }),
+  }
+}
+
+fn regions_of(specimen: Specimen, collection: Collection, depth: Int) -> List<PlaceId> {
+  :place(place) = specimen.origin else return []
+  collection.places.lineage(place).filter(each => collection.places.all[each].depth <= depth)
+}
+
+// The regions that have any specimens, in the outline's order.
+pub fn Regions.represented(self) -> List<PlaceId> { @all.filter(id => @specimens.of(id) > 0) }
+
+fn indented_name(collection: Collection, region: PlaceId) -> Text {
+  place = collection.places.all[region]
+  "  ".repeat(place.depth - 1) + place.name
+}
+
+pub fn by_region(collection: Collection, regions: Regions) -> Text {
+  total = collection.specimens.size
+  var rows: List<List<Text>> = regions.represented().map(region => [
+    indented_name(collection, region),
+    count(regions.specimens.of(region)),
+    layout.percent(regions.specimens.of(region), total),
+    count(regions.species.of(region)),
+  ])
+
+  unplaced = collection.specimens.filter(specimen => specimen.origin is not :place(_))
+  if not unplaced.is_empty() {
+    species = Set.of(unplaced.flat_map(specimen => specimen.species))
+    rows.push([
+      "(no place)",
+      count(unplaced.size),
+      layout.percent(unplaced.size, total),
+      count(species.size),
+    ])
+  }
+
+  columns = [words("Region"), numbers("Specimens"), numbers("Share"), numbers("Species")]
+  layout.section("Holdings by region", layout.table_of(columns, rows))
+}
+
+pub fn by_class_and_region(collection: Collection, regions: Regions) -> Text {
+  classes = collection.held_classes()
+  rows = regions.represented().map(region => {
+    [indented_name(collection, region)]
+      + classes.map(class => count(regions.by_class.of((region, class))))
+  })
+
+  columns = [words("Region")] + classes.map(class => numbers(collection.classes.names[class]))
+  layout.section("Specimens by class and region", layout.wide_table(columns, rows))
+}
