@@ -58,6 +58,48 @@ Americas                       1         .       5          2           .       
 Asia                           .         1       .          .           .         .           .        .
   Japan                        .         1       .          .           .         .           .        .
 
+Required elements
+=================
+Element  Specimens  Species held  Listed
+O               25            18      44
+Si              10             5      15
+S                9             8      13
+H                8             6      15
+C                8             5       9
+Ca               7             4      10
+Cu               7             5       6
+Fe               5             3       8
+Pb               5             4       7
+F                3             1       2
+Al               2             3       8
+Sn               2             1       1
+Ba               2             1       1
+Be               1             1       1
+P                1             1       3
+Cl               1             1       5
+K                1             1       2
+V                1             1       1
+Zn               1             1       2
+Mo               1             1       2
+Ag               1             1       1
+Sb               1             1       1
+U                1             1       1
+
+Optional elements
+=================
+Element  Specimens  Species held  Listed
+Fe               4             3       4
+Mg               2             2       2
+Zn               2             1       1
+H                1             1       1
+F                1             1       1
+Na               1             1       1
+Al               1             1       1
+Si               1             1       1
+Ca               1             1       1
+Ti               1             1       1
+The formulas of these species allow the element, but a specimen may have none of it.
+
 Holdings by species
 ===================
 Species       Specimens  Class            Formula

@@ -2,6 +2,7 @@
 import text_search
 import ./catalog { Specimen }
 import ./classes { ClassId, Classes }
+import ./elements { Element }
 import ./places { Places }
 import ./reference { Reference, SpeciesId }
 import ./tally { Tally }
@@ -52,3 +53,11 @@ pub fn Collection.listed(self) -> List<SpeciesId> {
 pub fn Collection.is_held(self, id: SpeciesId) -> Bool { @by_species.of(id) > 0 }
 
 pub fn Collection.held_classes(self) -> List<ClassId> { @by_class.keys().sorted() }
+
+pub fn Collection.required_elements(self, id: SpeciesId) -> List<Element> {
+  @reference.species[id].chemistry?.composition.required else []
+}
+
+pub fn Collection.optional_elements(self, id: SpeciesId) -> List<Element> {
+  @reference.species[id].chemistry?.composition.optional else []
+}

@@ -1,5 +1,6 @@
 // Puts the report's sections together.
 import ./collection { Collection }
+import ./element_holdings
 import ./holdings
 import ./regions { Regions }
 
@@ -10,6 +11,7 @@ pub fn write(collection: Collection, depth: Int) -> Text {
     holdings.by_class(collection),
     regions.by_region(collection, counts),
     regions.by_class_and_region(collection, counts),
+    element_holdings.by_element(collection),
     holdings.by_species(collection),
   ].join("\n")
 }
