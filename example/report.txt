@@ -58,6 +58,67 @@ Americas                       1         .       5          2           .       
 Asia                           .         1       .          .           .         .           .        .
   Japan                        .         1       .          .           .         .           .        .
 
+Richest places
+==============
+Place                                            Species  Specimens
+Cornwall, England, Europe                              4          4
+Cumbria, England, Europe                               4          4
+Derbyshire, England, Europe                            4          3
+Saxony, Germany, Europe                                4          2
+Tsumeb, Namibia, Africa                                4          4
+Arizona, United States, Americas                       4          3
+Brazil, Americas                                       4          5
+Italy, Europe                                          3          2
+Morocco, Africa                                        2          1
+Cornwall, Pennsylvania, United States, Americas        2          1
+… and 1 more
+
+Most repeated species
+=====================
+Species      Specimens  Share  Places
+Quartz               8    23%       3
+Azurite              3     9%       2
+Calcite              3     9%       3
+Fluorite             3     9%       1
+Malachite            3     9%       2
+Baryte               2     6%       2
+Cassiterite          2     6%       1
+Galena               2     6%       2
+Magnetite            2     6%       1
+Pyrite               2     6%       1
+… and 1 more
+
+Repeats from one place
+======================
+Species      Specimens  Place
+Quartz               4  Brazil, Americas
+Fluorite             3  Derbyshire, England, Europe
+Azurite              2  Tsumeb, Namibia, Africa
+Cassiterite          2  Cornwall, England, Europe
+Malachite            2  Tsumeb, Namibia, Africa
+Quartz               2  Cornwall, England, Europe
+
+Sole examples
+=============
+Species          Specimen  Locality as cataloged
+Actinolite       1967.4    Cornwall, Pennsylvania
+Augite           1930.5    Italy
+Beryl            1952.4    Brazil
+Cerussite        1938.2    Tsumeb; Namibia
+Chalcopyrite     1924.5    Cornwall, England
+Copper           1967.3    Arizona, USA
+Gypsum           1930.4    Sicily, Italy
+Muscovite        1952.4    Brazil
+Silver           1930.2    Saxony, Germany
+Smithsonite (?)  1938.3    Tsumeb
+Stibnite         1983.1    Japan
+Sulfur           1930.4    Sicily, Italy
+Topaz            1930.3    Saxony
+Torbernite       1924.3    Cornwall, England
+Vanadinite       1983.2    Morocco
+Wulfenite        1967.1    Arizona, USA
+(?) An ambiguous name on another specimen could be this species too.
+
 Required elements
 =================
 Element  Specimens  Species held  Listed

@@ -15,6 +15,7 @@ pub type Collection {
   pub readonly class_of: List<ClassId>,  // By SpeciesId.
   pub readonly by_species: Tally<SpeciesId>,
   pub readonly by_class: Tally<ClassId>,
+  possibly_hidden: Set<SpeciesId>,
 }
 
 pub fn Collection.new(
@@ -36,7 +37,32 @@ pub fn Collection.new(
   class_of = reference.species.map(species => classes.classify(species))
   by_species = tally.count(specimens, specimen => specimen.species)
   by_class = tally.count(specimens, specimen => specimen.species.map(id => class_of[id]))
-  Collection { reference, classes, places, specimens, class_of, by_species, by_class }
+  possibly_hidden = Set.of(specimens.flat_map(specimen => other_candidates(specimen, reference)))
+  Collection {
+    reference,
+    classes,
+    places,
+    specimens,
+    class_of,
+    by_species,
+    by_class,
+    possibly_hidden,
+  }
+}
+
+// The species that a specimen's ambiguous names could mean, apart from those it's known to bear.
+fn other_candidates(specimen: Specimen, reference: Reference) -> List<SpeciesId> {
+  specimen.record.names.flat_map(name => {
+    :ambiguous(candidates) = reference.resolve(name) else return []
+    candidates.filter(id => not specimen.species.has(id))
+  })
+}
+
+// Whether the collection may have more of a species than was counted, under an ambiguous name.
+pub fn Collection.may_be_hidden(self, id: SpeciesId) -> Bool { @possibly_hidden.has(id) }
+
+pub fn Collection.hedged_name(self, id: SpeciesId) -> Text {
+  if @may_be_hidden(id) { "{@species_name(id)} (?)" } else { @species_name(id) }
 }
 
 pub fn Collection.species_name(self, id: SpeciesId) -> Str { @reference.species[id].name }

@@ -18,6 +18,13 @@ pub fn table_of(columns: [Column], rows: [List<Text>]) -> Text {
   unicode.format_table([titles] + rows, columns.map(column => column.align))
 }
 
+// Shows the first few of the items, and says how many are left out.
+pub fn ranking<T>(columns: [Column], items: [T], top: Int, row_of: fn(T) -> List<Text>) -> Text {
+  shown = items.first_items(top)
+  rest = items.size - shown.size
+  table_of(columns, shown.map(row_of)) + if rest > 0 { "… and {count(rest)} more\n" } else { "" }
+}
+
 // Splits a table that's too wide for the page into several, which all begin with its first column.
 pub fn wide_table(columns: [Column], rows: [List<Text>]) -> Text {
   if rows.is_empty() or columns.size < 2 { return table_of(columns, []) }

@@ -17,6 +17,7 @@ data Options {
   places: cli.File,     // the hierarchy of places, as an indented outline
   rules: cli.File,      // the rules that give each species a class
   depth: Positive = 2,  // how many levels of places count as regions
+  top: Positive = 10,   // how many entries to show in each ranking
 }
 
 type Positive = Int where it >= 1
@@ -52,7 +53,8 @@ fn run(options: Options) {
   places = load(options.places, text => Places.read(text))
   specimens = load(options.catalog, text => catalog.read(text, reference, places))
 
-  profile = report.write(Collection.new(reference, classes, places, specimens), options.depth)
+  collection = Collection.new(reference, classes, places, specimens)
+  profile = report.write(collection, options.depth, options.top)
   io.with_stdout(printer => printer(profile)) catch e {
     fail Refusal { exit_code: output_lost_code, messages: ["the report is incomplete: {e.text()}"] }
   }

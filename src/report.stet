@@ -3,14 +3,19 @@ import ./collection { Collection }
 import ./element_holdings
 import ./holdings
 import ./regions { Regions }
+import ./standouts
 
-pub fn write(collection: Collection, depth: Int) -> Text {
+pub fn write(collection: Collection, depth: Int, top: Int) -> Text {
   counts = Regions.of(collection, depth)
   [
     holdings.overview(collection),
     holdings.by_class(collection),
     regions.by_region(collection, counts),
     regions.by_class_and_region(collection, counts),
+    standouts.richest_places(collection, top),
+    standouts.most_repeated(collection, top),
+    standouts.repeats_from_one_place(collection, top),
+    standouts.sole_examples(collection),
     element_holdings.by_element(collection),
     holdings.by_species(collection),
   ].join("\n")

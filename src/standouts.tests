@@ -1,0 +1,27 @@
+import ./fixtures { collection_of, rows_of }
+
+const rows = """
+  1,Quartz; Amethyst; Gold,Peru
+  2,Amethyst,Peru
+  3,Quartz,
+  4,Pyrite; Galena; Quartz,Spain
+  5,Pyrite,Chile
+  6,Glance,Chile
+  """
+
+test "places rank by their species" {
+  expect rows_of(richest_places(collection_of(rows), 2))
+    == ["Spain, Europe 3 1", "Peru, America 2 2", "… and 1 more"]
+}
+
+test "two names on one specimen aren't a repeat" {
+  collection = collection_of(rows)
+  expect rows_of(most_repeated(collection, 9)) == ["Quartz 4 67% 2", "Pyrite 2 33% 2"]
+  expect rows_of(repeats_from_one_place(collection, 9)) == ["Quartz 2 Peru, America"]
+  expect most_repeated(collection_of("1,Quartz; Amethyst,"), 9).ends_with("None.\n")
+}
+
+test "a sole example is marked if another specimen's ambiguous name could be the same" {
+  expect rows_of(sole_examples(collection_of(rows)))[..2] == ["Galena (?) 4 Spain", "Gold 1 Peru"]
+  expect rows_of(sole_examples(collection_of("1,Galena; Glance,"))) == ["Galena 1"]
+}
