@@ -100,24 +100,78 @@ Quartz               2  Cornwall, England, Europe
 
 Sole examples
 =============
-Species          Specimen  Locality as cataloged
-Actinolite       1967.4    Cornwall, Pennsylvania
-Augite           1930.5    Italy
-Beryl            1952.4    Brazil
-Cerussite        1938.2    Tsumeb; Namibia
-Chalcopyrite     1924.5    Cornwall, England
-Copper           1967.3    Arizona, USA
-Gypsum           1930.4    Sicily, Italy
-Muscovite        1952.4    Brazil
-Silver           1930.2    Saxony, Germany
-Smithsonite (?)  1938.3    Tsumeb
-Stibnite         1983.1    Japan
-Sulfur           1930.4    Sicily, Italy
-Topaz            1930.3    Saxony
-Torbernite       1924.3    Cornwall, England
-Vanadinite       1983.2    Morocco
-Wulfenite        1967.1    Arizona, USA
-(?) An ambiguous name on another specimen could be this species too.
+Species       Specimen  Locality as cataloged
+Actinolite    1967.4    Cornwall, Pennsylvania
+Augite        1930.5    Italy
+Beryl         1952.4    Brazil
+Cerussite     1938.2    Tsumeb; Namibia
+Chalcopyrite  1924.5    Cornwall, England
+Copper        1967.3    Arizona, USA
+Gypsum        1930.4    Sicily, Italy
+Muscovite     1952.4    Brazil
+Silver        1930.2    Saxony, Germany
+Smithsonite*  1938.3    Tsumeb
+Stibnite      1983.1    Japan
+Sulfur        1930.4    Sicily, Italy
+Topaz         1930.3    Saxony
+Torbernite    1924.3    Cornwall, England
+Vanadinite    1983.2    Morocco
+Wulfenite     1967.1    Arizona, USA
+* An ambiguous name on another specimen could be this species too.
+
+Gaps: missing species
+=====================
+Class            Missing  Species
+Silicates              9  Almandine*, Elbaite, Fayalite*, Forsterite*, Hemimorphite*, Microcline,
+                          Pyrope*, Titanite, Zircon
+Sulfides               5  Calaverite, Cinnabar, Molybdenite, Pentlandite, Pyrrhotite
+Oxides                 5  Corundum, Goethite, Hematite, Opal, Rutile
+Native elements        3  Diamond, Gold, Platinum
+Phosphates             3  Fluorapatite, Mimetite*, Pyromorphite*
+Borates                3  Borax, Colemanite, Ulexite
+Sulfates               2  Celestine, Crocoite
+Carbonates             2  Dolomite, Rhodochrosite
+Halides                2  Atacamite, Halite
+(no class)             1  Whewellite
+* The collection may already have this species, under an ambiguous name.
+
+Gaps: elements that no held species requires
+============================================
+Element  Missing  Species that require it
+B              4  Borax, Colemanite, Elbaite, Ulexite
+Na             4  Borax, Elbaite, Halite, Ulexite
+Mg             3  Dolomite, Forsterite*, Pyrope*
+Ti             2  Rutile, Titanite
+Au             2  Calaverite, Gold
+Li             1  Elbaite
+Cr             1  Crocoite
+Mn             1  Rhodochrosite
+As             1  Mimetite*
+Sr             1  Celestine
+… and 4 more
+
+Gaps: regions with no specimens
+===============================
+Region           Places inside
+Oceania                      3
+Norway, Europe               .
+Chile, Americas              .
+
+Gaps: classes that a region lacks
+=================================
+Region            Class            Expected
+Africa            Oxides                1.6
+Americas          Sulfides              1.5
+England, Europe   Silicates             1.3
+England, Europe   Native elements       0.9
+Africa            Sulfides              0.9
+Americas          Halides               0.8
+Italy, Europe     Oxides                0.6
+Africa            Silicates             0.6
+Brazil, Americas  Sulfates              0.6
+Americas          Phosphates            0.5
+… and 29 more
+Expected is how many specimens the region would have, at the whole collection's rate.
 
 Required elements
 =================

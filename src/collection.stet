@@ -62,7 +62,7 @@ fn other_candidates(specimen: Specimen, reference: Reference) -> List<SpeciesId>
 pub fn Collection.may_be_hidden(self, id: SpeciesId) -> Bool { @possibly_hidden.has(id) }
 
 pub fn Collection.hedged_name(self, id: SpeciesId) -> Text {
-  if @may_be_hidden(id) { "{@species_name(id)} (?)" } else { @species_name(id) }
+  if @may_be_hidden(id) { "{@species_name(id)}*" } else { @species_name(id) }
 }
 
 pub fn Collection.species_name(self, id: SpeciesId) -> Str { @reference.species[id].name }

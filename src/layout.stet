@@ -1,7 +1,9 @@
 // Lays out the report's sections as plain text.
 import unicode { Align }
+import unicode/wrapping
 
 const page_width = 120
+const last_column_width = 72.0
 const bar_width = 20
 
 pub data Column { title: Text, align: Align }
@@ -15,7 +17,27 @@ pub fn section(title: Str, body: Str) -> Text { "{title}\n{"=".repeat(title.size
 pub fn table_of(columns: [Column], rows: [List<Text>]) -> Text {
   if rows.is_empty() { return "None.\n" }
   titles = columns.map(column => column.title)
-  unicode.format_table([titles] + rows, columns.map(column => column.align))
+  unicode.format_table(
+    [titles] + rows.flat_map(row => wrapped(row)),
+    columns.map(column => column.align),
+  )
+}
+
+// A row's last cell may be a long list, which goes on in the rows below.
+fn wrapped(row: [Text]) -> List<List<Text>> {
+  before = row[..row.size - 1]
+  lines = wrapping.at_spaces(
+    row[row.size - 1],
+    last_column_width,
+    word => F64(unicode.display_width(word)),
+  )
+  if lines.size <= 1 { return [copy row] }
+  [before + [lines[0]]] + lines[1..].map(line => before.map(_ => "") + [line])
+}
+
+// Joins the first few of the items, and shows that there are more.
+pub fn first_few<T>(items: [T], top: Int, name_of: fn(T) -> Text) -> Text {
+  items.first_items(top).map(name_of).join(", ") + if items.size > top { ", …" } else { "" }
 }
 
 // Shows the first few of the items, and says how many are left out.
@@ -92,4 +114,10 @@ test "a wide table is split, and keeps every column" {
   lines = wide_table([words("Name")] + titles.map(title => words(title)), [["x", "1", "2", "3"]])
   expect lines.lines().map(line => line.words().list().join(" "))
     == ["Name {titles[0]} {titles[1]}", "x 1 2", "", "Name {titles[2]}", "x 3"]
+}
+
+test "a long last cell goes on below" {
+  word = "w".repeat(50)
+  expect table_of([words("A"), words("B")], [["1", "{word} {word}"]])
+    == "A  B\n1  {word}\n   {word}\n"
 }

@@ -1,6 +1,7 @@
 // Puts the report's sections together.
 import ./collection { Collection }
 import ./element_holdings
+import ./gaps
 import ./holdings
 import ./regions { Regions }
 import ./standouts
@@ -16,6 +17,10 @@ pub fn write(collection: Collection, depth: Int, top: Int) -> Text {
     standouts.most_repeated(collection, top),
     standouts.repeats_from_one_place(collection, top),
     standouts.sole_examples(collection),
+    gaps.in_classes(collection, top),
+    gaps.in_elements(collection, top),
+    gaps.in_regions(collection, counts, top),
+    gaps.in_classes_by_region(collection, counts, top),
     element_holdings.by_element(collection),
     holdings.by_species(collection),
   ].join("\n")

@@ -73,7 +73,7 @@ pub fn sole_examples(collection: Collection) -> Text {
 
   columns = [words("Species"), words("Specimen"), words("Locality as cataloged")]
   note = if sole.any(id => collection.may_be_hidden(id)) {
-    "(?) An ambiguous name on another specimen could be this species too.\n"
+    "* An ambiguous name on another specimen could be this species too.\n"
   } else {
     ""
   }

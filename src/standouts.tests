@@ -22,6 +22,6 @@ test "two names on one specimen aren't a repeat" {
 }
 
 test "a sole example is marked if another specimen's ambiguous name could be the same" {
-  expect rows_of(sole_examples(collection_of(rows)))[..2] == ["Galena (?) 4 Spain", "Gold 1 Peru"]
+  expect rows_of(sole_examples(collection_of(rows)))[..2] == ["Galena* 4 Spain", "Gold 1 Peru"]
   expect rows_of(sole_examples(collection_of("1,Galena; Glance,"))) == ["Galena 1"]
 }
