@@ -1,12 +1,13 @@
 Mineral collection profile
 ==========================
-Specimens                   35
-  with one species          14
-  with several species      16
-  with no resolved species   5
-Species listed              62
-  held                      27
-  held in a sole example    16
+Specimens                          35
+  with one species                 14
+  with several species             16
+  with no resolved species          5
+Specimens with an unresolved name   6
+Species listed                     62
+  held                             27
+  held in a sole example           16
 
 Holdings by class
 =================
@@ -245,3 +246,30 @@ Topaz                 1  Silicates        Al2SiO4(F,OH)2
 Torbernite            1  Phosphates       Cu(UO2)2(PO4)2·8-12H2O
 Vanadinite            1  Phosphates       Pb5(VO4)3Cl
 Wulfenite             1  Sulfates         PbMoO4
+
+Unresolved names
+================
+Name            Specimens  Why
+Calamine                1  ambiguous: Smithsonite, Hemimorphite; see 1911.6
+Garnet                  1  ambiguous: Almandine, Pyrope; see 1930.1
+Green lead ore          1  ambiguous: Pyromorphite, Mimetite; see 1911.7
+Limonite                1  a group, with no species listed; see 1967.2
+Olivine                 1  ambiguous: Forsterite, Fayalite; see 1930.5
+Peacock ore             1  not in the reference list; see 1983.3
+
+Unresolved localities
+=====================
+Locality                        Specimens  Why
+Cornwall                                1  ambiguous: (Cornwall, England, Europe), (Cornwall, Pennsylvania, United
+                                           States, Americas); see 1924.4
+Norway?                                 1  not in the list of places; see 1983.5
+Siberia                                 1  not in the list of places; see 1983.3
+Sicily, Italy                           1  matched only as far as Italy, Europe; see 1930.4
+Wheal Kitty, Cornwall, England          1  matched only as far as Cornwall, England, Europe; see 1924.2
+
+Entries to check
+================
+Why                           Specimens  Numbers
+No mineral is named                   1  1983.5
+No locality is given                  1  1983.4
+Several rows have one number          1  1938.2

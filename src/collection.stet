@@ -61,6 +61,10 @@ fn other_candidates(specimen: Specimen, reference: Reference) -> List<SpeciesId>
 // Whether the collection may have more of a species than was counted, under an ambiguous name.
 pub fn Collection.may_be_hidden(self, id: SpeciesId) -> Bool { @possibly_hidden.has(id) }
 
+pub fn Collection.has_unresolved_name(self, specimen: Specimen) -> Bool {
+  specimen.record.names.any(name => @reference.resolve(name) is not :species(_))
+}
+
 pub fn Collection.hedged_name(self, id: SpeciesId) -> Text {
   if @may_be_hidden(id) { "{@species_name(id)}*" } else { @species_name(id) }
 }

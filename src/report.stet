@@ -5,6 +5,7 @@ import ./gaps
 import ./holdings
 import ./regions { Regions }
 import ./standouts
+import ./unresolved
 
 pub fn write(collection: Collection, depth: Int, top: Int) -> Text {
   counts = Regions.of(collection, depth)
@@ -23,5 +24,8 @@ pub fn write(collection: Collection, depth: Int, top: Int) -> Text {
     gaps.in_classes_by_region(collection, counts, top),
     element_holdings.by_element(collection),
     holdings.by_species(collection),
+    unresolved.names(collection, top),
+    unresolved.localities(collection, top),
+    unresolved.entries(collection),
   ].join("\n")
 }
