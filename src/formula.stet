@@ -19,9 +19,16 @@ const digits = ascii_set("0123456789")
 const spaces = ascii_set(" ")
 const signs = ascii_set("+-")
 const amount_signs = ascii_set("0123456789./-")
+const dots = ascii_set("*.")
+const before_water = ascii_set("0123456789/-nx( ")
+const oxidation_states: List<Text> = ["(I)", "(II)", "(III)", "(IV)", "(V)", "(VI)", "(VII)"]
 
 pub fn parse(text: Str) -> Formula {
   plain = plain_spelling(text)
+  if has_mistyped_water(plain) {
+    fail Unreadable { reason: "H20 has a zero for the letter O" }
+  }
+
   var input = scan.new(plain)
   formula = parse_choices(edit input) catch TooDeep(_) {
     fail Unreadable { reason: "its brackets are nested too deeply" }
@@ -116,8 +123,10 @@ fn parse_part(edit input: Scanner) -> Formula? {
   fail unexpected(input, "unknown element")
 }
 
-// Skips a charge, such as `2+`, `-` or `^3+^`.
+// Skips a charge, such as `2+`, `-`, `^3+^` or `(III)`.
 fn skip_charge(edit input: Scanner) {
+  if oxidation_states.any(state => input.eat(state)) { return }
+
   var ahead = input
   has_caret = ahead.eat("^")
   if ahead.eat_while(digits).size > 1 or ahead.eat_while(signs).is_empty() { return }
@@ -188,6 +197,12 @@ fn eat_term(edit input: Scanner, is_point_decimal: Bool) -> Str {
 fn is_water(rest: Str) -> Bool {
   after_amount = rest[rest.skip(0, amount_signs)..]
   after_amount.starts_with("H2O") or after_amount.starts_with("(H2O)")
+}
+
+// Twenty hydrogens are possible in an organic mineral, but not by themselves after a dot.
+fn has_mistyped_water(text: Str) -> Bool {
+  sections = text.split_in(dots).list()
+  sections[1..].any(section => section[section.skip(0, before_water)..].starts_with("H20"))
 }
 
 fn chain_of(take parts: List<Formula>) -> Formula {

@@ -90,3 +90,14 @@ test "a formula that's accepted keeps every element that was written" (pieces: L
   expect outline(formula).count("Fe") == text.count("Fe")
   expect outline(formula).count("O") == text.count("O")
 }
+
+test "an oxidation state isn't iodine or vanadium" {
+  expect read_as("Fe(II)Fe(III)2O4") == "[Fe Fe2 O4]"
+  expect read_as("Mn(IV)O2") == "[Mn O2]" and read_as("Ca(IO3)2") == "[Ca [I O3]]"
+}
+
+test "water that's typed with a zero is refused" {
+  expect read_as(each("CaSO4.2H20", "CaSO4 · 2(H20)", "SiO2·nH20"))
+    == "H20 has a zero for the letter O"
+  expect read_as("C18H20") == "[C18 H20]"
+}
