@@ -1,0 +1,124 @@
+#!/usr/bin/env python3
+"""Runs the built program on a national museum's worth of made-up data, and compares its tables
+with counts that are worked out here from what was generated, without parsing anything."""
+import collections
+import csv
+import os
+import random
+import re
+import subprocess
+
+SPECIES = 6_000
+SPECIMENS = int(os.environ.get("SPECIMENS", 200_000))
+METALS = "Na Mg Al K Ca Mn Fe Co Ni Cu Zn Ag Ba Pb".split()
+CLASSES = {  # Each has the anion that its formulas end with, that anion's elements, and its rule.
+    "Carbonates": ("(CO3)2", {"C", "O"}, "has CO3"),
+    "Sulfates": ("SO4·2H2O", {"S", "O", "H"}, "has SO4"),
+    "Silicates": ("[Si2O5(OH)]", {"Si", "O", "H"}, "has Si and has O"),
+    "Sulfides": ("S2", {"S"}, "has S and lacks O"),
+    "Oxides": ("O3", {"O"}, "otherwise"),
+}
+rng = random.Random(1)
+
+
+def write_csv(name, rows):
+    with open(name, "w", newline="", encoding="utf-8") as file:
+        csv.writer(file).writerows(rows)
+
+
+# The reference list. `meaning` has each name's species, or None if it mustn't be resolved.
+rows = [("name", "status", "formula", "refers to")]
+meaning, class_of, required, optional = {"Mud": None}, {}, {}, {}
+for n in range(SPECIES):
+    name, fixed, choices = f"S{n}", rng.choice(METALS), rng.sample(METALS, 2)
+    class_of[name] = rng.choice(list(CLASSES))
+    anion, anion_elements, _ = CLASSES[class_of[name]]
+    required[name] = {fixed} | anion_elements
+    optional[name] = set(choices) - {fixed}
+    rows += [
+        (name, "species", f"{fixed}({','.join(choices)})2{anion}", ""),
+        (f"V{n}", "variety", "", name),
+        (f"O{n}", "old name", "", f"V{n}"),
+        (f"A{n}", "old name", "", f"O{n}; S{(n + 1) % SPECIES}"),
+    ]
+    meaning.update({name: name, f"V{n}": name, f"O{n}": name, f"A{n}": None})
+write_csv("species.csv", rows)
+
+with open("rules.txt", "w") as file:
+    file.writelines(f"{name}: {rule}\n" for name, (_, _, rule) in CLASSES.items())
+
+# Every country has the same names for its mines.
+with open("places.txt", "w") as file:
+    for country in range(200):
+        if country % 40 == 0:
+            file.write(f"Continent {country // 40}\n")
+        file.write(f"  Country {country}\n")
+        file.writelines(f"    Mine {mine}\n" for mine in range(100))
+
+rows, specimens = [], []
+for number in range(SPECIMENS):
+    picks = [int(SPECIES * rng.random() ** 40) for _ in range(rng.randrange(5))]
+    names = [rng.choice("SSVOA") + str(pick) for pick in picks] + ["Mud"] * (number % 50 == 0)
+    country, mine = int(190 * rng.random() ** 3), f"Mine {rng.randrange(100)}"
+    is_placed = number % 20 != 0
+    locality = f"{mine}, Country {country}" if is_placed else mine
+    parts = [names[:1], names[1:]] if number % 7 == 0 else [names]
+    rows += [(number, "; ".join(part).lower(), locality) for part in parts]
+    regions = [f"Continent {country // 40}", f"Country {country}"] if is_placed else ["(no place)"]
+    specimens.append((str(number), {meaning[name] for name in names} - {None}, regions))
+rng.shuffle(rows)
+write_csv("catalog.csv", [("number", "minerals", "locality")] + rows)
+
+options = "catalog.csv --species species.csv --places places.txt --rules rules.txt".split()
+report = subprocess.run(
+    [os.environ["PROGRAM"], *options], check=True, stdout=subprocess.PIPE, encoding="utf-8"
+).stdout
+
+
+def table(title):
+    """A section's rows of cells, by their first cell, without its column titles or its note."""
+    lines = report.split(f"\n{title}\n")[1].split("\n\n")[0].splitlines()[2:]
+    rows = [re.split(r" {2,}", line.strip()) for line in lines]
+    return {row[0].rstrip("*"): row[1:] for row in rows if len(row) > 1}
+
+
+def number_in(cell):
+    return 0 if cell == "." else int(cell.replace(",", ""))
+
+
+def check(title, column, headings):
+    """`headings` has a set for each thing that the column counts."""
+    expected = collections.Counter(heading for each in headings for heading in each)
+    found = {name: number_in(cells[column]) for name, cells in table(title).items()}
+    assert expected and {name: n for name, n in found.items() if n} == expected, (title, column)
+
+
+held = set().union(*(species for _, species, _ in specimens))
+assert re.search(rf"^Specimens +{SPECIMENS:,}$", report, re.M)
+assert re.search(rf"^Species listed +{SPECIES:,}\n  held +{len(held):,}$", report, re.M)
+
+check("Holdings by species", 0, (species for _, species, _ in specimens))
+check("Holdings by class", 0, ({class_of[s] for s in species} for _, species, _ in specimens))
+check("Holdings by class", 1, ({class_of[s]} for s in held))
+check("Holdings by class", 2, ({name} for name in class_of.values()))
+check("Holdings by region", 0, (regions for _, _, regions in specimens))
+finds = {(region, s) for _, species, regions in specimens for region in regions for s in species}
+check("Holdings by region", 2, ({region} for region, _ in finds))
+check("Gaps: missing species", 0, ({name} for s, name in class_of.items() if s not in held))
+
+for column, name in enumerate(CLASSES):
+    check("Specimens by class and region", column, (
+        set(regions) - {"(no place)"}
+        for _, species, regions in specimens if any(class_of[s] == name for s in species)
+    ))
+
+for title, elements in [("Required elements", required), ("Optional elements", optional)]:
+    check(title, 0, ({e for s in species for e in elements[s]} for _, species, _ in specimens))
+    check(title, 1, (elements[s] for s in held))
+
+bearers = collections.defaultdict(list)
+for number, species, _ in specimens:
+    for s in species:
+        bearers[s].append(number)
+sole = {s: numbers[0] for s, numbers in bearers.items() if len(numbers) == 1}
+assert sole and {s: cells[0] for s, cells in table("Sole examples").items()} == sole
