@@ -31,12 +31,18 @@ pub fn Collection.new(
     result.by_species.of(id) == result.specimens.count(specimen => specimen.species.has(id))
   }
 
+  // It counts once in a class, however many of its species are in that class.
+  claim every class: ClassId {
+    result.by_class.of(class)
+      == result.specimens.count(specimen => classes_of(specimen, result.class_of).has(class))
+  }
+
   // However many minerals they bear, no class has more specimens than the whole collection.
   claim every class: ClassId { result.by_class.of(class) <= result.specimens.size }
 
   class_of = reference.species.map(species => classes.classify(species))
   by_species = tally.count(specimens, specimen => specimen.species)
-  by_class = tally.count(specimens, specimen => specimen.species.map(id => class_of[id]))
+  by_class = tally.count(specimens, specimen => classes_of(specimen, class_of))
   possibly_hidden = Set.of(specimens.flat_map(specimen => other_candidates(specimen, reference)))
   Collection {
     reference,
@@ -48,6 +54,14 @@ pub fn Collection.new(
     by_class,
     possibly_hidden,
   }
+}
+
+fn classes_of(specimen: Specimen, class_of: [ClassId]) -> List<ClassId> {
+  claim every class: ClassId {
+    result.has(class) == specimen.species.any(id => class_of.get(id) == class)
+  }
+
+  specimen.species.map(id => class_of[id])
 }
 
 // The species that a specimen's ambiguous names could mean, apart from those it's known to bear.

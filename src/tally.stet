@@ -14,11 +14,23 @@ pub fn count<T, K: Key + Copy + Owned>(items: [T], headings: pure fn(T) -> List<
   }
 
   var counts = Map<K, Int>()
-  for item in items {
-    for key in Set.of(headings(item)) { counts.increment(key) }
+  for at, item in items {
+    invariant every key: K {
+      (counts.get(key) else 0) == items[..at].count(each => headings(each).has(key))
+    }
+
+    add_once(edit counts, headings(item))
   }
 
   Tally { counts }
+}
+
+fn add_once<K: Key + Copy + Owned>(edit counts: Map<K, Int>, keys: [K]) {
+  claim every key: K {
+    (counts.get(key) else 0) == ((old counts).get(key) else 0) + if keys.has(key) { 1 } else { 0 }
+  }
+
+  for key in Set.of(keys) { counts.get_or_insert(key, 0) += 1 }
 }
 
 test "a word counts once under each of its letters" {
