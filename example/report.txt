@@ -105,7 +105,7 @@ Species       Specimen  Locality as cataloged
 Actinolite    1967.4    Cornwall, Pennsylvania
 Augite        1930.5    Italy
 Beryl         1952.4    Brazil
-Cerussite     1938.2    Tsumeb; Namibia
+Cerussite     1938.2    Tsumeb (and 1 more)
 Chalcopyrite  1924.5    Cornwall, England
 Copper        1967.3    Arizona, USA
 Gypsum        1930.4    Sicily, Italy

@@ -4,7 +4,7 @@ import ./places { Location, PlaceId, Places }
 import ./reference { Reference, SpeciesId }
 
 // What the catalog says of one specimen, in all the rows that have its number.
-pub data Record { names: List<Text> = [], localities: List<Text> = [], rows: Int = 0 }
+pub data Record { names: List<Text> = [], localities: Set<Text> = Set(), rows: Int = 0 }
 
 pub data Specimen { number: Text, record: Record, species: List<SpeciesId>, origin: Origin }
 
@@ -48,7 +48,7 @@ fn merge_rows(entries: [Entry]) -> Map<Text, Record> {
     edit record = records.get_or_insert(entry.number, Record {})
     record.rows += 1
     record.names.extend(entry.names)
-    if not entry.locality.is_empty() { record.localities.push_unique(entry.locality) }
+    if not entry.locality.is_empty() { record.localities.add(entry.locality) }
   }
 
   records

@@ -81,4 +81,10 @@ pub fn sole_examples(collection: Collection) -> Text {
   layout.section("Sole examples", layout.table_of(columns, rows) + note)
 }
 
-fn locality_of(specimen: Specimen) -> Text { specimen.record.localities.join("; ") }
+// Only the first is shown, since a number such as "s.n." may be shared by thousands of rows.
+fn locality_of(specimen: Specimen) -> Text {
+  localities = specimen.record.localities
+  if localities.is_empty() { return "" }
+  first = localities.key_at(0)
+  if localities.size == 1 { first } else { "{first} (and {count(localities.size - 1)} more)" }
+}

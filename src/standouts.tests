@@ -25,3 +25,8 @@ test "a sole example is marked if another specimen's ambiguous name could be the
   expect rows_of(sole_examples(collection_of(rows)))[..2] == ["Galena* 4 Spain", "Gold 1 Peru"]
   expect rows_of(sole_examples(collection_of("1,Galena; Glance,"))) == ["Galena 1"]
 }
+
+test "a sole example shows only the first of its localities" {
+  expect rows_of(sole_examples(collection_of("1,Gold,Peru\n1,Gold,Chile\n1,Gold,Spain")))
+    == ["Gold 1 Peru (and 2 more)"]
+}

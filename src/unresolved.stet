@@ -34,7 +34,7 @@ fn name_problem(collection: Collection, resolution: Resolution, top: Int) -> Tex
 pub fn localities(collection: Collection, top: Int) -> Text {
   queries = find_queries(
     collection,
-    specimen => specimen.record.localities,
+    specimen => specimen.record.localities.keys(),
     locality => {
       locality_problem(collection, collection.places.locate(locality), top)
     },
