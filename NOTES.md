@@ -20,3 +20,26 @@
    required and optional in one species.
 6. A species has one class, which comes from the first of my rules that fits it.
 7. Nothing in my catalog is dropped silently. What can't be resolved is counted and listed.
+
+## Other rules
+- A name on a label is looked up whole. `Calcite?` and `Quartz var. Amethyst` are unresolved unless
+  they're in the reference list. Accents count.
+- Catalog numbers are compared exactly, apart from spacing. A row with no number is a mistake.
+- In `refers to`, a species' name means that species, even if it's also an old name of another.
+- A formula on a row that isn't a species is ignored. A species' unreadable formula is a mistake.
+- An amount that starts with `x`, `y`, `z` or a range from 0 may be zero, which makes its part
+  optional. `n` and `1-x` are taken to be above zero. `Fe2+x` is an amount, and not a charge.
+- A period before an amount of `H2O` is a hydrate's dot, unless it follows a lone 0.
+- The H and O of water count as elements of the species, in the tables and in the rules.
+- A group in a rule matches atoms that are written side by side with those counts, so `SO4` isn't
+  found in `S2O8`.
+- A locality is matched from its largest part inward, and the specimen counts at the last part that
+  matched. If the largest part is unknown, the specimen has no place.
+- If a name belongs to a place and to one inside it, as New York does, it means the outer one.
+- A specimen with several rows is at the smallest of their places, if that's inside all the others.
+  If it isn't, or if a row's locality is unknown or ambiguous, the specimen has no place.
+- A specimen with no resolved species still counts in the total and in its region.
+- The richest places and the repeats go by the smallest place that matched, whatever `--depth` is.
+- A gap in a region isn't repeated for the regions inside it.
+- The files are checked in the order species, rules, places, catalog, and the command stops after
+  the first that has mistakes.
