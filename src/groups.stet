@@ -4,7 +4,7 @@ import ./formula { Formula }
 
 // A count of none matches any count.
 pub data Atom { element: Element, count: Int? }
-pub type Group = List<Atom>
+pub type Group = List<Atom> where it.size > 0
 
 // Whether it has to be there for every choice of the interchangeable parts, or just for some.
 pub type Certainty = always | sometimes
@@ -54,9 +54,10 @@ pub fn has_any(whole: Formula, groups: [Group], certainty: Certainty) -> Bool {
 fn starts_with_any(first: Formula, rest: [Formula], groups: [Group], certainty: Certainty) -> Bool {
   match first {
     :atom(element, count) => {
-      tails = groups.filter(group => group[0].matches(element, count)).map(group => copy group[1..])
-      if tails.any(tail => tail.is_empty()) { return true }
-      if tails.is_empty() or rest.is_empty() { return false }
+      begun = groups.filter(group => group[0].matches(element, count))
+      if begun.any(group => group.size == 1) { return true }
+      if begun.is_empty() or rest.is_empty() { return false }
+      tails: List<Group> = begun.map(group => copy group[1..])
       starts_with_any(rest[0], rest[1..], tails, certainty)
     }
     :choice(options) => {

@@ -68,3 +68,14 @@ test "a reader that goes away ends the tool with 141" with scenarios {
     expect process.wait_for_exit(1m) == 141
   })
 }
+
+test "a species with no formula is still held, and a group of one stays unresolved" with scenarios {
+  with_example(() => {
+    write_file("species.csv", "name,status,formula,refers to\nOpal,species,,\nSilica,group,,Opal")
+    write_file("rules.txt", "Oxides: has O")
+    write_file("catalog.csv", "number,minerals,locality\n1,Opal,\n2,Silica,")
+    lines = run_command("catalog.csv {lists}").stdout.lines().map(line => input.tidy(line))
+    expect lines.has("Opal 1 (no class)") and lines.has("Opal* 1")
+    expect lines.has("Silica 1 a group, which includes Opal; see 2")
+  })
+}
