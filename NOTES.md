@@ -27,8 +27,9 @@
 - Catalog numbers are compared exactly, apart from spacing. A row with no number is a mistake.
 - In `refers to`, a species' name means that species, even if it's also an old name of another.
 - A formula on a row that isn't a species is ignored. A species' unreadable formula is a mistake.
-- An amount that starts with `x`, `y`, `z` or a range from 0 may be zero, which makes its part
-  optional. `n` and `1-x` are taken to be above zero. `Fe2+x` is an amount, and not a charge.
+- An amount may be zero if its first term has `x`, `y` or `z`, or if it's a range from or to 0. That
+  makes its part optional. `n` and `1-x` are taken to be above zero.
+- `Fe2+x` is an amount, and not a charge. Before a bracket, as in `Fe3+(1-x)`, it's a charge.
 - A period before an amount of `H2O` is a hydrate's dot, unless it follows a lone 0.
 - The H and O of water count as elements of the species, in the tables and in the rules.
 - A group in a rule matches atoms that are written side by side with those counts, so `SO4` isn't

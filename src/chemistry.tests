@@ -21,3 +21,133 @@ test split {
   "(□,Na)Mg[(Si,Al)O3,F]" => "Mg / O F Na Al Si"
   "KxMn1-xO2"             => "O Mn / K"
 }
+
+// Each kind of amount, and whether NOTES.md lets it be zero.
+table Quantity    | text: Str  | may_be_zero: Bool {
+  one             | ""         | false
+  whole           | "3"        | false
+  tens            | "10"       | false
+  decimal         | "1.5"      | false
+  small           | "0.05"     | false
+  fraction        | "1/2"      | false
+  range           | "2-3"      | false
+  range_to_ten    | "1-10"     | false
+  small_range     | "0.1-0.3"  | false
+  falling_range   | "1-0.75"   | false
+  difference      | "1-x"      | false
+  long_difference | "2-0.5x-y" | false
+  sum             | "1+2x"     | false
+  some_number     | "2n"       | false
+  from_zero       | "0-2"      | true
+  from_decimal    | "0.0-0.3"  | true
+  to_fraction     | "0-1/2"    | true
+  to_variable     | "0-x"      | true
+  to_some_number  | "0-n"      | true
+  down_to_zero    | "1-0"      | true
+  down_to_decimal | "0.1-0.0"  | true
+  nothing         | "0.00"     | true
+  no_halves       | "0/2"      | true
+  variable        | "x"        | true
+  last_variable   | "z"        | true
+  multiple        | "2y"       | true
+  small_multiple  | "0.5x"     | true
+  share           | "x/2"      | true
+  variables       | "x+y"      | true
+}
+
+type Typeface = plain | bracketed | lowered
+
+fn Quantity.typed(self, typeface: Typeface) -> Text {
+  match typeface {
+    :plain => @text
+    :bracketed => if self is :one { "" } else { "({@text})" }
+    :lowered => {
+      var text: Text = @text
+      for at, char in "₀₁₂₃₄₅₆₇₈₉₊₋ₓₙ".char_list() {
+        text = text.replace("0123456789+-xn"[at..at + 1], "{char}")
+      }
+
+      text
+    }
+  }
+}
+
+test "an amount makes its own part optional just if it may be zero" {
+  charge = each("", "²⁺", "^2+^", "(II)")
+  for quantity in Quantity.all {
+    for typeface in Typeface.all {
+      amount = charge + quantity.typed(typeface)
+      expect split("KFe{amount}S") == if quantity.may_be_zero { "S K / Fe" } else { "S K Fe / " }
+      expect split("K(OH){amount}") == if quantity.may_be_zero { "K / H O" } else { "H O K / " }
+    }
+  }
+}
+
+test "water is optional just if its amount may be zero, however it's typed" {
+  dot = each("·", "*", ".", " . ")
+  water = each("H2O", " H2O", "(H2O)", "[H2O]", "H₂O")
+  for quantity in Quantity.all {
+    for typeface in Typeface.all {
+      expect split("CaCl2{dot}{quantity.typed(typeface)}{water}")
+        == if quantity.may_be_zero { "Cl Ca / H O" } else { "H O Cl Ca / " }
+    }
+  }
+}
+
+// Anorthite, whose sodium falls to nothing as its calcium rises.
+expect split("Na0.1-0.0Ca0.9-1.0Al1.9-2.0Si2.1-2.0O8") == "O Al Si Ca / Na"
+
+table Sample | symbol: Str {
+  hydrogen   | "H"
+  oxygen     | "O"
+  sodium     | "Na"
+  iron       | "Fe"
+}
+
+type Edit =
+  | add(Sample, Quantity, Typeface)
+  | bracket(Quantity, Typeface)
+  | offer(Sample)
+  | offer_vacancy
+  | hydrate(Quantity)
+
+type Edits = List<Edit> where it.size <= 8
+
+// Writes a formula a piece at a time, and beside it the elements of every crystal that it allows.
+test "a written formula requires just the elements that all its crystals have" (edits: Edits) {
+  var text = "Fe", crystals: List<List<Sample>> = [[:iron]]
+  for change in edits {
+    match change {
+      :add(sample, quantity, typeface) => {
+        text = "[{text}]{sample.symbol}{quantity.typed(typeface)}"
+        filled = crystals.map(crystal => crystal + [sample])
+        crystals = if quantity.may_be_zero { crystals + filled } else { filled }
+      }
+      :bracket(quantity, typeface) => {
+        text = "({text}){quantity.typed(typeface)}"
+        if quantity.may_be_zero { crystals.push([]) }
+      }
+      :offer(sample) => {
+        text = "({text},{sample.symbol})"
+        crystals.push([sample])
+      }
+      :offer_vacancy => {
+        text = "(□,{text})"
+        crystals.push([])
+      }
+      :hydrate(quantity) => {
+        text = "{text}·{quantity.text}H2O"
+        wet = crystals.map(crystal => crystal + [Sample.hydrogen, :oxygen])
+        crystals = if quantity.may_be_zero { crystals + wet } else { wet }
+      }
+    }
+
+    composition = Composition.of(formulas.parse(text))
+    for sample in Sample.all {
+      element = elements.from_symbol(sample.symbol) else panic("the samples are elements")
+      uses = crystals.count(crystal => crystal.has(sample))
+      expect composition.required.has(element) == (uses == crystals.size)
+      expect composition.optional.has(element) == (0 < uses < crystals.size)
+    }
+  }
+}

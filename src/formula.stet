@@ -18,9 +18,10 @@ data Amount { count: Int? = 1, may_be_zero: Bool = false }
 const digits = ascii_set("0123456789")
 const spaces = ascii_set(" ")
 const signs = ascii_set("+-")
-const amount_signs = ascii_set("0123456789./-")
+const decimal_digits = ascii_set("0123456789.")
 const dots = ascii_set("*.")
-const before_water = ascii_set("0123456789/-nx( ")
+const before_water = ascii_set("0123456789/+-nxyz([\{ ")
+const water_spellings: List<Text> = ["H2O", "(H2O)", "[H2O]", "\{H2O}"]
 const oxidation_states: List<Text> = ["(I)", "(II)", "(III)", "(IV)", "(V)", "(VI)", "(VII)"]
 
 pub fn parse(text: Str) -> Formula {
@@ -129,7 +130,8 @@ fn skip_charge(edit input: Scanner) {
 
   var ahead = input
   has_caret = ahead.eat("^")
-  if ahead.eat_while(digits).size > 1 or ahead.eat_while(signs).is_empty() { return }
+  number = ahead.eat_while(digits)
+  if number.size > 1 or number == "0" or ahead.eat_while(signs).is_empty() { return }
   if has_caret {
     _ = ahead.eat("^")
   } else if continues_amount(input.rest[ahead.offset() - input.offset() - 1..]) {
@@ -153,13 +155,8 @@ fn parse_amount(edit input: Scanner, is_leading: Bool) -> Amount {
   var ahead = input
   is_bracketed = ahead.eat("(")
   start = ahead.offset()
-  first = eat_term(edit ahead, is_leading or is_bracketed)
-  if first.is_empty() { return Amount {} }
-  while continues_amount(ahead.rest) {
-    _ = ahead.eat_while(signs)
-    _ = eat_term(edit ahead, is_leading or is_bracketed)
-  }
-
+  terms = eat_terms(edit ahead, is_leading or is_bracketed)
+  first = terms.first() else return Amount {}
   whole = ahead.text_since(start)
   if is_bracketed and not ahead.eat(")") { return Amount {} }
 
@@ -170,7 +167,24 @@ fn parse_amount(edit input: Scanner, is_leading: Bool) -> Amount {
 
   input = ahead
   is_variable = first.bytes.any(byte => byte is 'x'..='z')
-  Amount { count: whole.to_int(), may_be_zero: is_variable or first.to_float() == 0.0 }
+  Amount { count: whole.to_int(), may_be_zero: is_variable or terms.any(term => is_zero(term)) }
+}
+
+// A range may have its zero at either end, as in `Na1-0Ca0-1`, so this is asked of every term.
+fn is_zero(term: Str) -> Bool { term[..term.skip(0, decimal_digits)].to_float() == 0.0 }
+
+// Reads terms that are joined by signs, such as `1-x` or `2-3`.
+fn eat_terms(edit input: Scanner, is_point_decimal: Bool) -> List<Text> {
+  first = eat_term(edit input, is_point_decimal)
+  if first.is_empty() { return [] }
+
+  var terms: List<Text> = [first]
+  while continues_amount(input.rest) {
+    input.skip_while(signs)
+    terms.push(eat_term(edit input, is_point_decimal))
+  }
+
+  terms
 }
 
 // Reads a number, a variable or both, such as `0.5`, `x`, `2x` or `x/2`.
@@ -195,8 +209,10 @@ fn eat_term(edit input: Scanner, is_point_decimal: Bool) -> Str {
 
 // A typewriter has no raised dot, so the period in `CaSO4.2H2O` isn't a decimal point.
 fn is_water(rest: Str) -> Bool {
-  after_amount = rest[rest.skip(0, amount_signs)..]
-  after_amount.starts_with("H2O") or after_amount.starts_with("(H2O)")
+  var ahead = scan.new(rest)
+  _ = eat_terms(edit ahead, is_point_decimal: true)
+  ahead.skip_while(spaces)
+  water_spellings.any(water => ahead.rest.starts_with(water))
 }
 
 // Twenty hydrogens are possible in an organic mineral, but not by themselves after a dot.

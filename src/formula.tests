@@ -62,6 +62,7 @@ test read_as {
   "NaCi"       => `unknown element at "Ci"`
   "FnS"        => `unknown element at "FnS"`
   "quartz"     => `expected an element at "quartz"`
+  "Na0-S"      => `expected the letter O or an amount above zero at "0-S"`
   "Si02"       => `expected the letter O or an amount above zero at "02"`
 }
 
@@ -97,7 +98,7 @@ test "an oxidation state isn't iodine or vanadium" {
 }
 
 test "water that's typed with a zero is refused" {
-  expect read_as(each("CaSO4.2H20", "CaSO4 · 2(H20)", "SiO2·nH20"))
+  expect read_as(each("CaSO4.2H20", "CaSO4 · 2(H20)", "SiO2·nH20", "SiO2·y[H20]"))
     == "H20 has a zero for the letter O"
   expect read_as("C18H20") == "[C18 H20]"
 }
