@@ -5,6 +5,41 @@ import ./formula { Formula }
 pub type Composition { pub readonly required: List<Element>, pub readonly optional: List<Element> }
   claim every element in @required { not @optional.has(element) }
 
+// A species' formula. Whatever builds one has to show that the composition is that formula's.
+pub type Chemistry {
+  pub readonly written: Text,
+  pub readonly formula: Formula,
+  pub readonly composition: Composition,
+}
+  claim @composition.describes(@formula)
+
+pub fn Chemistry.new(written: Str, take formula: Formula) -> Chemistry {
+  composition = Composition.of(formula)
+  Chemistry { written, formula, composition }
+}
+
+// Every element in the formula is required or optional, and no others are listed. The formula can't
+// do without a required one, and it can do without an optional one, given all the others.
+pub spec fn Composition.describes(self, formula: Formula) -> Bool {
+  is_complete = every element: Element {
+    is_written_in(formula, element) == (@required.has(element) or @optional.has(element))
+  }
+
+  needs_required = every element in @required {
+    every supply: [Element] {
+      if can_be_made(formula, supply) { supply.has(element) }
+    }
+  }
+
+  spares_optional = every element in @optional {
+    every supply: [Element] {
+      if lacks_only(supply, element) { can_be_made(formula, supply) }
+    }
+  }
+
+  is_complete and needs_required and spares_optional
+}
+
 // Whether a crystal that has only these elements to draw on can fill every place in the formula.
 pub spec fn can_be_made(formula: Formula, supply: [Element]) -> Bool {
   match formula {
@@ -17,25 +52,7 @@ pub spec fn can_be_made(formula: Formula, supply: [Element]) -> Bool {
 
 // Both lists are in order of atomic number.
 pub fn Composition.of(formula: Formula) -> Composition {
-  // The formula can't do without a required element.
-  claim every element in result.required {
-    every supply: [Element] {
-      if can_be_made(formula, supply) { supply.has(element) }
-    }
-  }
-
-  // It can do without an optional one, given all the others.
-  claim every element in result.optional {
-    every supply: [Element] {
-      if lacks_only(supply, element) { can_be_made(formula, supply) }
-    }
-  }
-
-  // Every element in the formula is one or the other, and no others are listed.
-  claim every element: Element {
-    is_written_in(formula, element)
-      == (result.required.has(element) or result.optional.has(element))
-  }
+  claim result.describes(formula)
 
   var required = List<Element>(), optional = List<Element>()
   for element in 0..elements.count {

@@ -1,9 +1,10 @@
 // The curator's rules for sorting species into chemical classes.
+import ./chemistry { Chemistry }
 import ./elements { Element }
 import ./formula { Formula }
 import ./groups { Certainty, Group }
 import ./input { Mistake, name_key }
-import ./reference { Chemistry, Reference, Species }
+import ./reference { Reference, Species }
 
 // A position in `Classes.names`.
 pub type ClassId = Int

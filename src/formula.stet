@@ -1,5 +1,6 @@
 // Reads a chemical formula into a tree of what it's made of.
 import scan { Scanner }
+import ./chemistry { can_be_made, is_written_in }
 import ./elements { Element }
 
 // An atom's count is none unless it's a fixed whole number. A part that may be absent is a choice
@@ -227,6 +228,12 @@ fn chain_of(take parts: List<Formula>) -> Formula {
 
 // A count after interchangeable atoms belongs to each, so that `(Si,Al)2O7` can hold `Si2O7`.
 fn with_count(part: Formula, count: Int?) -> Formula {
+  // A count changes neither what's needed nor what's written.
+  claim every supply: [Element] { can_be_made(result, supply) == can_be_made(part, supply) }
+  claim every element: Element {
+    is_written_in(result, element) == is_written_in(part, element)
+  }
+
   match part {
     :atom(element, some(1)) => :atom(element, count)
     :choice(options) => :choice(options.map(option => with_count(option, count)))
@@ -235,5 +242,14 @@ fn with_count(part: Formula, count: Int?) -> Formula {
 }
 
 fn with_presence(take part: Formula, amount: Amount) -> Formula {
+  // A part whose amount may be zero needs nothing, and its elements are still listed.
+  claim every supply: [Element] {
+    can_be_made(result, supply) == (amount.may_be_zero or can_be_made(old part, supply))
+  }
+
+  claim every element: Element {
+    is_written_in(result, element) == is_written_in(old part, element)
+  }
+
   if amount.may_be_zero { :choice([part, :vacancy]) } else { part }
 }

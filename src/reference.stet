@@ -1,13 +1,12 @@
 // The curator's list of species, and of the other names that her labels use for them.
 import graph
-import ./chemistry { Composition }
-import ./formula { Formula }
+import ./chemistry { Chemistry }
+import ./formula
 import ./input { Mistake, name_key }
 
 // A position in `Reference.species`.
 pub type SpeciesId = Int
 
-pub data Chemistry { written: Text, formula: Formula, composition: Composition }
 pub data Species { name: Text, chemistry: Chemistry? }
 
 pub type Reference { pub readonly species: List<Species>, meanings: Map<Text, Meaning> }
@@ -60,8 +59,7 @@ fn read_entry(row: input.Row) -> Entry {
     fail Mistake { line, problem: "can't read the formula of {name}: {e.reason}" }
   }
 
-  chemistry = Chemistry { written, formula: parsed, composition: Composition.of(parsed) }
-  Entry { line, name, status, chemistry, refers_to }
+  Entry { line, name, status, chemistry: Chemistry.new(written, parsed), refers_to }
 }
 
 table status_named(word: Str) -> Status? {
