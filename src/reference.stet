@@ -1,4 +1,6 @@
 // The curator's list of species, and of the other names that her labels use for them.
+part reference_spec
+
 import graph
 import ./chemistry { Chemistry }
 import ./formula
@@ -10,6 +12,10 @@ pub type SpeciesId = Int
 pub data Species { name: Text, chemistry: Chemistry? }
 
 pub type Reference { pub readonly species: List<Species>, meanings: Map<Text, Meaning> }
+  // Whatever a name means, it's a listed species.
+  claim every _, meaning in @meanings {
+    every id in meaning.candidates { 0 <= id < @species.size }
+  }
 
 // A group's name is never certain, even if the list has only one of its members.
 data Meaning { candidates: List<SpeciesId>, is_group: Bool }
@@ -17,8 +23,13 @@ data Meaning { candidates: List<SpeciesId>, is_group: Bool }
 pub type Resolution = species(SpeciesId) | ambiguous(List<SpeciesId>) | unknown
 
 // One row of the list. Varieties and old names resolve alike, so both are aliases.
-data Entry { line: Int, name: Text, status: Status, chemistry: Chemistry?, refers_to: List<Text> }
+data Entry { line: Int, name: Name, status: Status, chemistry: Chemistry?, refers_to: List<Name> }
 type Status = species | alias | group
+
+// Names are compared by their keys.
+data Name { written: Text, key: Text }
+
+fn Name.new(written: Str) -> Name { Name { written, key: name_key(written) } }
 
 pub fn Reference.read(text: Str) -> Reference {
   var entries = List<Entry>(), mistakes = List<Mistake>()
@@ -35,6 +46,13 @@ pub fn Reference.read(text: Str) -> Reference {
 }
 
 fn read_entry(row: input.Row) -> Entry {
+  // A row is a species just if its status says so, and it's found by its own name.
+  claim if succeeds {
+    (result.status is :species) == (name_key(row.cells[1]) == "species")
+      and result.name.written == row.cells[0]
+      and result.name.key == name_key(row.cells[0])
+  }
+
   [name, status_word, written, targets] = row.cells else panic("four columns were asked for")
   line = row.line
   status = status_named(name_key(status_word)) else fail Mistake {
@@ -42,7 +60,7 @@ fn read_entry(row: input.Row) -> Entry {
     problem: "the status must be species, old name, synonym, variety or group",
   }
 
-  refers_to = input.split_names(targets, ';')
+  refers_to = input.split_names(targets, ';').map(target => Name(target))
   if name.is_empty() or name.has(';') {
     fail Mistake { line, problem: "expected one name, with no semicolon" }
   }
@@ -52,14 +70,14 @@ fn read_entry(row: input.Row) -> Entry {
   }
 
   if status is not :species or written.is_empty() {
-    return Entry { line, name, status, chemistry: none, refers_to }
+    return Entry { line, name: Name(name), status, chemistry: none, refers_to }
   }
 
   parsed = formula.parse(written) catch e {
     fail Mistake { line, problem: "can't read the formula of {name}: {e.reason}" }
   }
 
-  Entry { line, name, status, chemistry: Chemistry.new(written, parsed), refers_to }
+  Entry { line, name: Name(name), status, chemistry: Chemistry.new(written, parsed), refers_to }
 }
 
 table status_named(word: Str) -> Status? {
@@ -75,64 +93,178 @@ fn Reference.of(entries: [Entry]) -> Reference {
     result.species.size == entries.count(entry => entry.status is :species)
   }
 
+  // The species are those rows, in order, each with its own name and formula.
+  claim if succeeds {
+    every id, entry in entries.filter(entry => entry.status is :species) {
+      result.species[id].name == entry.name.written
+        and result.species[id].chemistry == entry.chemistry
+    }
+  }
+
+  // A name is known just if a row has it, and its candidates are all the species that it leads to.
+  claim if succeeds { are_meanings_of(result.meanings, entries) }
+
+  // A label is taken for a species just if it can't be anything else.
+  claim if succeeds {
+    every label: Str, id: SpeciesId {
+      (result.resolve(label) == :species(id)) == can_only_be(entries, name_key(label), id)
+    }
+  }
+
   species = entries
     .filter(entry => entry.status is :species)
-    .map(entry => Species { name: entry.name, chemistry: entry.chemistry })
-  Reference { species, meanings: find_meanings(entries, species) }
+    .map(entry => Species { name: entry.name.written, chemistry: entry.chemistry })
+  meanings = find_meanings(entries)
+  proof ids_are_listed(meanings, entries)
+  proof resolves_if_certain(meanings, entries)
+  Reference { species, meanings }
 }
 
-fn find_meanings(entries: [Entry], species: [Species]) -> Map<Text, Meaning> {
-  var ids = Map<Text, SpeciesId>(), rows_named = Map<Text, List<Int>>()
-  for id, each in species { ids[name_key(each.name)] = id }
-  for row, entry in entries { rows_named.get_or_insert(name_key(entry.name), []).push(row) }
+fn find_meanings(entries: [Entry]) -> Map<Text, Meaning> {
+  claim if succeeds { are_meanings_of(result, entries) }
+
+  rows_named = index_names(entries)
+  ids = number_species(entries)
 
   var meanings = Map<Text, Meaning>()
   var mistakes = find_broken_links(entries, rows_named)
   input.refuse_any(mistakes)
+  links = entries.map(entry => linked_rows(entry, entries, rows_named))
+  prove are_links_of(links, entries)
   for key, rows in rows_named {
-    reached = graph.reachable(rows, row => linked_rows(entries[row], entries, rows_named)).keys()
-    candidates = reached
-      .filter(row => entries[row].status is :species)
-      .map(row => ids[name_key(entries[row].name)])
-    is_group = reached.any(row => entries[row].status is :group)
-    if candidates.is_empty() and not is_group {
-      first = entries[rows[0]]
-      mistakes.push(Mistake { line: first.line, problem: "{first.name} only leads in a circle" })
+    invariant every each: Text {
+      meanings.has(each) == (rows_named.has(each) and not _rest.has(each))
     }
 
-    meanings[key] = Meaning { candidates: candidates.sorted(), is_group }
+    invariant every each, known in meanings { known.is_of(each, entries) }
+
+    meaning = meaning_of_rows(rows_reached(key, entries, rows, links), entries, ids)
+    if meaning.candidates.is_empty() and not meaning.is_group {
+      first = entries[rows[0]]
+      mistakes.push(Mistake {
+        line: first.line,
+        problem: "{first.name.written} only leads in a circle",
+      })
+    }
+
+    meanings[key] = meaning
   }
 
   input.refuse_any(mistakes)
   meanings
 }
 
-// In the list itself, a species' name means that species, whatever else it meant on old labels.
+fn index_names(entries: [Entry]) -> Map<Text, List<Int>> {
+  claim is_index_of(result, entries)
+
+  var rows_named = Map<Text, List<Int>>()
+  for row, entry in entries {
+    invariant is_index_of(rows_named, entries[..row])
+
+    rows_named.get_or_insert(entry.name.key, []).push(row)
+  }
+
+  rows_named
+}
+
+// For each row, the id that it has if it's a species.
+fn number_species(entries: [Entry]) -> List<SpeciesId> {
+  claim result.size == entries.size and every row, id in result { id == id_at(entries, row) }
+
+  var ids = List<SpeciesId>(), next = 0
+  for row, entry in entries {
+    invariant ids.size == row and next == id_at(entries, row)
+    invariant every at, id in ids { id == id_at(entries, at) }
+
+    ids.push(next)
+    if entry.status is :species { next += 1 }
+  }
+
+  ids
+}
+
+fn meaning_of_rows(reached: [Int], entries: [Entry], ids: [SpeciesId]) -> Meaning {
+  proved require ids.size == entries.size and every row, id in ids { id == id_at(entries, row) }
+  claim every key: Text {
+    if every row: Int { reached.has(row) == leads_to(entries, key, row) } {
+      result.is_of(key, entries)
+    }
+  }
+
+  var candidates = reached.filter(row => entries[row].status is :species).map(row => ids[row])
+  candidates.sort()
+  candidates.dedup()
+  Meaning { candidates, is_group: reached.any(row => entries[row].status is :group) }
+}
+
+fn rows_reached(key: Text, entries: [Entry], starts: [Int], links: [List<Int>]) -> List<Int> {
+  proved require every row: Int { starts.has(row) == is_named(entries, key, row) }
+  proved require are_links_of(links, entries)
+  claim every row: Int { result.has(row) == leads_to(entries, key, row) }
+
+  reached = graph.reachable(starts, row => links.get(row) else [])
+  found = reached.keys()
+  prove every from in found {
+    every to: Int {
+      if refers(entries, from, to) { reached.has(to) }
+    }
+  }
+
+  prove every at, to in found {
+    starts.has(to) or any earlier in 0..at { refers(entries, found[earlier], to) }
+  }
+
+  prove is_closed(entries, key, reached)
+  prove every rows: Set<Int> {
+    if is_closed(entries, key, rows) {
+      every at in 0..found.size { rows.has(found[at]) }
+    }
+  }
+
+  found
+}
+
 fn linked_rows(entry: Entry, entries: [Entry], rows_named: Map<Text, List<Int>>) -> List<Int> {
-  entry.refers_to.flat_map(target => {
-    rows = rows_named[name_key(target)]
-    current = rows.filter(row => entries[row].status is :species)
-    if current.is_empty() { rows } else { current }
-  })
+  claim if is_index_of(rows_named, entries) {
+    every to: Int {
+      result.has(to) == any target in entry.refers_to { is_meant(entries, target.key, to) }
+    }
+  }
+
+  entry.refers_to.flat_map(target => rows_meant(target.key, entries, rows_named))
+}
+
+// In the list itself, a species' name means that species, whatever else it meant on old labels.
+fn rows_meant(key: Text, entries: [Entry], rows_named: Map<Text, List<Int>>) -> List<Int> {
+  claim if is_index_of(rows_named, entries) {
+    every to: Int { result.has(to) == is_meant(entries, key, to) }
+  }
+
+  rows = rows_named[key]
+  current = rows.filter(row => entries[row].status is :species)
+  if current.is_empty() { rows } else { current }
 }
 
 fn find_broken_links(entries: [Entry], rows_named: Map<Text, List<Int>>) -> List<Mistake> {
   var mistakes = List<Mistake>(), species_seen = Set<Text>()
   for entry in entries {
     line = entry.line
-    if entry.status is :species and not species_seen.add(name_key(entry.name)) {
-      mistakes.push(Mistake { line, problem: "{entry.name} is already listed as a species" })
+    if entry.status is :species and not species_seen.add(entry.name.key) {
+      mistakes.push(Mistake {
+        line,
+        problem: "{entry.name.written} is already listed as a species",
+      })
     }
 
     if entry.status is :alias and entry.refers_to.is_empty() {
-      mistakes.push(Mistake { line, problem: "{entry.name} doesn't say what it refers to" })
+      mistakes.push(Mistake { line, problem: "{entry.name.written} doesn't say what it refers to" })
     }
 
     for target in entry.refers_to {
-      if rows_named.has(name_key(target)) { continue }
+      if rows_named.has(target.key) { continue }
       mistakes.push(Mistake {
         line,
-        problem: "{entry.name} refers to {target}, which isn't listed",
+        problem: "{entry.name.written} refers to {target.written}, which isn't listed",
       })
     }
   }
@@ -148,6 +280,8 @@ pub fn Reference.find_species(self, name: Str) -> SpeciesId? {
 
 // Says what a name on a label means.
 pub fn Reference.resolve(self, name: Str) -> Resolution {
+  claim if result is :species(id) { 0 <= id < @species.size }
+
   meaning = @meanings.get(name_key(name)) else return :unknown
   meaning.resolution()
 }

@@ -96,3 +96,32 @@ test "a name resolves just if all its paths end at one species" (links: List<(Ol
     expect describe(reference, "N{start}") == expected
   }
 }
+
+data Link { from: AnyName, to: AnyName, is_group: Bool = false }
+
+// Here N0 to N2 are species, and any name may also be a variety or a group.
+test "no other row adds a species, or makes an uncertain name certain" (links: List<Link>) {
+  all_links = links + [3, 4, 5, 6].map(from => Link { from, to: from - 3 })
+  rows = all_links.map(link => {
+    "n{link.from},{if link.is_group { "group" } else { "Variety" }},S,N{link.to}\n"
+  })
+
+  reference = Reference.read(header + "N0,species,,\n{rows.join("")}N1,species,,\nN2,species,,\n")
+  expect reference.species.map(each => each.name) == ["N0", "N1", "N2"]
+
+  for start in 0..7 {
+    var reached = Set.of([start]), is_group = false
+    for _ in 0..7 {
+      for link in all_links {
+        // A reference to a species' name stops there, though a label with that name goes on.
+        if link.from != start and (link.from < 3 or not reached.has(link.from)) { continue }
+        reached.add(link.to)
+        is_group = is_group or link.is_group
+      }
+    }
+
+    ends = [0, 1, 2].filter(name => reached.has(name)).map(name => "N{name}")
+    expected = if ends.size == 1 and not is_group { ends[0] } else { "({ends.join(" ")})?" }
+    expect describe(reference, "N{start}") == expected
+  }
+}
