@@ -74,3 +74,63 @@ test "an outline reads back with the depths that it was written with" (steps: Li
     expect places.locate(places.full_name(at)) == :at(at)
   }
 }
+
+type Spelling = Int where 0 <= it < 4
+data Line { step: u8, name: Spelling, other_name: Spelling? }
+type Lines = List<Line> where it.size <= 10
+
+// A place in the model is the list of lines that lead to it, outermost first.
+fn paths_of(lines: [Line]) -> List<List<Int>> {
+  var paths = List<List<Int>>()
+  for at, line in lines {
+    above = paths.last() else []
+    paths.push(copy above[..Int(line.step) % (above.size + 1)] + [at])
+  }
+
+  paths
+}
+
+// Whether the path ends with the last of the parts, and has the others in order before that.
+fn path_fits(path: [Int], parts: [Int], lines: [Line]) -> Bool {
+  var found = 0
+  for at in path {
+    is_named = lines[at].name == parts[found] or lines[at].other_name == parts[found]
+    if at == path.last() { return is_named and found == parts.size - 1 }
+    if is_named and found < parts.size - 1 { found += 1 }
+  }
+
+  false
+}
+
+fn model_location(parts: [Int], lines: [Line]) -> Location {
+  paths = paths_of(lines)
+  for count in reverse 1..=parts.size {
+    fitting = paths.filter(path => path_fits(path, parts[..count], lines))
+    if fitting.is_empty() { continue }
+    ids = fitting.map(path => path[path.size - 1])
+    sure = ids.first_where(id => fitting.all(path => path.has(id))) else return :ambiguous(ids)
+    return if count == parts.size { :at(sure) } else { :within(sure) }
+  }
+
+  :unknown
+}
+
+test "a name that several places share is never guessed" (lines: Lines) {
+  // Siblings may share only their other names, so each place's first name is its own.
+  var text = ""
+  for at, path in paths_of(lines) {
+    other = if lines[at].other_name is some(name) { "; N{name}" } else { "" }
+    text.add("{"  ".repeat(path.size - 1)}P{at} = N{lines[at].name}{other}\n")
+  }
+
+  places = Places.read(text)
+  for a in 0..4 {
+    expect places.locate("n{a}") == model_location([a], lines)
+    for b in 0..4 {
+      expect places.locate("n{b}, n{a}") == model_location([a, b], lines)
+      for c in 0..4 {
+        expect places.locate("n{c}, n{b}, n{a}") == model_location([a, b, c], lines)
+      }
+    }
+  }
+}
