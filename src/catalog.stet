@@ -1,6 +1,6 @@
 // Turns the catalog's rows into specimens, with their names and localities resolved.
 import ./input { Mistake }
-import ./places { Location, PlaceId, Places }
+import ./places { Location, PlaceId, Places, lies_in }
 import ./reference { Reference, SpeciesId }
 
 // What the catalog says of one specimen, in all the rows that have its number.
@@ -14,11 +14,28 @@ pub type Origin = place(PlaceId) | conflicting | unresolved | unrecorded
 data Entry { number: Text, names: List<Text>, locality: Text }
 
 pub fn read(text: Str, reference: Reference, places: Places) -> List<Specimen> {
-  merge_rows(read_entries(text)).map((number, record) => Specimen {
+  specimens_of(read_entries(text), reference, places)
+}
+
+fn specimens_of(entries: [Entry], reference: Reference, places: Places) -> List<Specimen> {
+  // Every row belongs to a specimen, and no two specimens share a number.
+  claim every entry in entries { result.any(specimen => specimen.number == entry.number) }
+  claim every at, specimen in result {
+    every earlier in 0..at { result[earlier].number != specimen.number }
+  }
+
+  // A specimen has all that its rows say, and its species and its place come from that.
+  claim every specimen in result { specimen.record.gathers(specimen.number, entries) }
+  claim every specimen in result {
+    specimen.species == species_named(specimen.record.names, reference)
+      and specimen.origin == specimen.record.origin(places)
+  }
+
+  merge_rows(entries).map((number, record) => Specimen {
     number,
     record,
     species: species_named(record.names, reference),
-    origin: origin_of(record.localities.map(each => places.locate(each)), places),
+    origin: record.origin(places),
   })
 }
 
@@ -37,14 +54,40 @@ fn read_entries(text: Str) -> List<Entry> {
   entries
 }
 
+// Whether the record has every name and locality in the rows with this number, and nothing else.
+spec fn Record.gathers(self, number: Text, entries: [Entry]) -> Bool {
+  has_names = every name: Text {
+    @names.has(name) == any entry in entries { entry.number == number and entry.names.has(name) }
+  }
+
+  has_localities = every locality: Text {
+    @localities.has(locality)
+      == (locality != ""
+        and any entry in entries { entry.number == number and entry.locality == locality })
+  }
+
+  has_names
+    and has_localities
+    and @rows == entries.count(entry => entry.number == number)
+    and @rows > 0
+}
+
 fn merge_rows(entries: [Entry]) -> Map<Text, Record> {
   // There's one record for each number in the catalog, and no other.
   claim every number: Text {
     result.has(number) == entries.any(entry => entry.number == number)
   }
 
+  claim every number, record in result { record.gathers(number, entries) }
+
   var records = Map<Text, Record>()
-  for entry in entries {
+  for at, entry in entries {
+    invariant every number: Text {
+      records.has(number) == entries[..at].any(each => each.number == number)
+    }
+
+    invariant every number, record in records { record.gathers(number, entries[..at]) }
+
     edit record = records.get_or_insert(entry.number, Record {})
     record.rows += 1
     record.names.extend(entry.names)
@@ -68,10 +111,43 @@ fn species_named(names: [Text], reference: Reference) -> List<SpeciesId> {
   species
 }
 
+fn Record.origin(self, places: Places) -> Origin {
+  origin_of(@localities.map(each => places.locate(each)), places)
+}
+
+spec fn reaches(location: Location, place: PlaceId) -> Bool {
+  location == :at(place) or location == :within(place)
+}
+
+// Whether one row gives this place, and it's inside whatever places the other rows give.
+spec fn all_agree_on(place: PlaceId, locations: [Location], places: Places) -> Bool {
+  (any location in locations { reaches(location, place) })
+    and not locations.any(each => each is :ambiguous(_) | :unknown)
+    and every outer: PlaceId {
+      if any location in locations { reaches(location, outer) } {
+        lies_in(places.all, place, outer)
+      }
+    }
+}
+
 // Of several rows' places, this takes the smallest, so long as it's inside all the others.
 fn origin_of(locations: [Location], places: Places) -> Origin {
+  claim every place: PlaceId {
+    (result == :place(place)) == all_agree_on(place, locations, places)
+  }
+
+  claim (result is :unresolved) == locations.any(each => each is :ambiguous(_) | :unknown)
+  claim (result is :unrecorded) == locations.all(each => each is :unrecorded)
+
   var found = List<PlaceId>()
-  for location in locations {
+  for at, location in locations {
+    invariant not locations[..at].any(each => each is :ambiguous(_) | :unknown)
+    invariant every place: PlaceId {
+      found.has(place) == any each in locations[..at] { reaches(each, place) }
+    }
+
+    invariant found.is_empty() == locations[..at].all(each => each is :unrecorded)
+
     match location {
       :at(place) | :within(place) => found.push(place)
       :ambiguous(_) | :unknown => return :unresolved
@@ -79,7 +155,13 @@ fn origin_of(locations: [Location], places: Places) -> Origin {
     }
   }
 
-  smallest = found.max_by(place => places.all[place].depth) else return :unrecorded
+  prove every place: PlaceId {
+    all_agree_on(place, locations, places)
+      == (found.has(place) and every outer in found { lies_in(places.all, place, outer) })
+  }
+
+  // A place comes after those that it's inside, so only the last can be inside all the others.
+  smallest = found.max() else return :unrecorded
   if found.all(place => places.is_within(smallest, place)) {
     :place(smallest)
   } else {
