@@ -19,9 +19,9 @@ const rules = "Sulfides: has S\nOxides: has O"
 const outline = "Europe\n  England\n    Cornwall\n  Spain\nAmerica\n  Peru\n  Chile"
 
 // A collection with these rows in its catalog, and the small lists above.
-pub fn collection_of(rows: Str) -> Collection {
+pub fn collection_of(rows: Str, hierarchy: Str = outline) -> Collection {
   reference = Reference.read(species)
-  places = Places.read(outline)
+  places = Places.read(hierarchy)
   specimens = catalog.read("number,minerals,locality\n{rows}", reference, places)
   Collection.new(reference, Classes.read(rules, reference), places, specimens)
 }
