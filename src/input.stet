@@ -36,7 +36,8 @@ pub fn read_sheet(text: Str, columns: [Str]) -> List<Row> {
 fn read_rows(text: Str, columns: [Str]) -> List<Row> {
   // Only the header is a safe guide, since the cells have commas and semicolons of their own.
   header = text.trim_start().cut('\n').0
-  var reader = csv.named_reader(text, csv.guess_separator(header))
+  separator = csv.guess_separator(header)
+  var reader = csv.named_reader(text, separator)
   reader.rename_columns(name => name_key(name))
 
   var positions = List<Int>(), mistakes = List<Mistake>()
@@ -52,10 +53,24 @@ fn read_rows(text: Str, columns: [Str]) -> List<Row> {
   var rows = List<Row>()
   while reader.next() {
     if reader.row.all(cell => unicode.trim(cell).is_empty()) { continue }
+    if reader.row.any(cell => has_swallowed_row(cell, separator, reader.row.size)) {
+      problem = "a lone quote, such as a ditto mark, joins this row to the next"
+      mistakes.push(Mistake { line: reader.line, problem })
+    }
+
     rows.push(Row { line: reader.line, cells: positions.map(at => tidy(reader.row[at])) })
   }
 
+  refuse_any(mistakes)
   rows
+}
+
+// Two ditto marks in one column are valid CSV, for one quoted cell that holds all that's between
+// them. That cell has a whole row's separators, and begins and ends at the edge of a cell.
+fn has_swallowed_row(cell: Str, separator: Ascii, row_size: Int) -> Bool {
+  cell.has('\n')
+    and cell.bytes.count(byte => byte == separator) >= row_size - 1
+    and [cell[0], cell[cell.size - 1]].all(byte => byte == separator or byte is '\r' | '\n')
 }
 
 // Returns each line that isn't blank or a comment, with its number.

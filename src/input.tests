@@ -21,3 +21,22 @@ expect name_key(" Rock \u{a0}CRYSTAL") == name_key("rock crystal")
 expect name_key("Lo\u{308}llingite") == name_key("LÖLLINGITE")
 expect split_names("a; ;b c ;", ';') == ["a", "b c"]
 expect content_lines("\u{feff}a\r\n \n  # note\n b") == [(1, "a"), (4, " b")]
+
+test "a row that ditto marks would swallow is refused" {
+  text = each("a,b,c\n1,x,\"\n2,y,\"\n3,z,", "a,b,c\n1,\",x\n2,\",y", "a,b,c\n\",1,x\n\",2,y")
+  expect read_sheet(text.replace(",", each(",", ";", "\t")).replace("\n", each("\n", "\r\n")), [
+    "a",
+  ]) fails Mistakes {
+    list: [
+      Mistake {
+        line: 2,
+        problem: "a lone quote, such as a ditto mark, joins this row to the next",
+      },
+    ],
+  }
+}
+
+test "a cell may still have several lines, or a quoted ditto mark" {
+  notes = each("one, two,\nthree, four", "\nsee the label\n", `""`, ", ,")
+  expect read_sheet("a,b,c\n1,x,\"{notes}\"\n2,y,", ["a"]).map(row => row.cells) == [["1"], ["2"]]
+}
