@@ -36,44 +36,77 @@ pub fn read_group(text: Str) -> Group? {
 // Whether the formula has one of the groups. It needn't be the same one for every choice, so
 // `(P,As)O4` always has one of PO4 and AsO4. A group's atoms must be written side by side.
 pub fn has_any(whole: Formula, groups: [Group], certainty: Certainty) -> Bool {
-  match whole {
-    :atom(_, _) => starts_with_any(whole, [], groups, certainty)
-    :vacancy => false
-    :choice(options) => certainty.holds(options, option => has_any(option, groups, certainty))
-    :chain(parts) => {
-      for at, part in parts {
-        if has_any(part, groups, certainty) { return true }
-        if starts_with_any(part, parts[at + 1..], groups, certainty) { return true }
-      }
-
-      false
-    }
+  marks = marks_of(whole, groups)
+  match certainty {
+    :always => marks.all(mark => ends_in_group([mark], groups))
+    :sometimes => marks.any(mark => ends_in_group([mark], groups))
   }
 }
 
-fn starts_with_any(first: Formula, rest: [Formula], groups: [Group], certainty: Certainty) -> Bool {
-  match first {
-    :atom(element, count) => {
-      begun = groups.filter(group => group[0].matches(element, count))
-      if begun.any(group => group.size == 1) { return true }
-      if begun.is_empty() or rest.is_empty() { return false }
-      tails: List<Group> = begun.map(group => copy group[1..])
-      starts_with_any(rest[0], rest[1..], tails, certainty)
-    }
+// What a part comes to once its choices are made. A chain is a hit if one of the groups is in it.
+type Mark = atom(element: Element, count: Int?) | hit | miss
+
+// All that still matters about a chain's parts so far. Choices that come to the same Progress are
+// followed only once, or a long formula would have too many of them.
+data Progress { is_found: Bool = false, recent: List<Mark> = [] }
+
+// Every mark that some choice gives this part.
+fn marks_of(part: Formula, groups: [Group]) -> List<Mark> {
+  match part {
+    :atom(element, count) => [:atom(element, count)]
+    :vacancy => [:miss]
     :choice(options) => {
-      certainty.holds(options, option => starts_with_any(option, rest, groups, certainty))
+      var marks = List<Mark>()
+      for option in options { marks.extend(marks_of(option, groups)) }
+      marks
     }
-    :vacancy | :chain(_) => false
+    :chain(parts) => {
+      ends = follow(parts, groups)
+      var marks = List<Mark>()
+      if ends.any(end => end.is_found) { marks.push(:hit) }
+      if ends.any(end => not end.is_found) { marks.push(:miss) }
+      marks
+    }
   }
 }
 
-fn Atom.matches(self, element: Element, count: Int?) -> Bool {
-  @element == element and (@count is none or @count == count)
+// Every Progress that some choice leads to, by the end of a chain.
+fn follow(parts: [Formula], groups: [Group]) -> List<Progress> {
+  kept = (groups.map(group => group.size).max() else 1) - 1
+  var reached: List<Progress> = [Progress {}]
+  for part in parts {
+    reached = advance(reached, marks_of(part, groups), groups, kept)
+  }
+
+  reached
 }
 
-fn Certainty.holds(self, options: [Formula], is_met: fn(Formula) -> Bool) -> Bool {
-  match self {
-    :always => options.all(is_met)
-    :sometimes => options.any(is_met)
+fn advance(reached: [Progress], marks: [Mark], groups: [Group], kept: Size) -> List<Progress> {
+  var next = Set<Progress>()
+  for progress in reached {
+    for mark in marks { next.add(progress.after(mark, groups, kept)) }
   }
+
+  next.keys()
+}
+
+fn Progress.after(self, mark: Mark, groups: [Group], kept: Size) -> Progress {
+  marks = @recent + [mark]
+  Progress { is_found: @is_found or ends_in_group(marks, groups), recent: marks.last_items(kept) }
+}
+
+fn ends_in_group(marks: [Mark], groups: [Group]) -> Bool {
+  marks.last() is some(:hit) or groups.any(group => ends_with(marks, group))
+}
+
+fn ends_with(marks: [Mark], group: Group) -> Bool {
+  if group.size > marks.size { return false }
+  for at, wanted in group {
+    :atom(element, count) = marks[marks.size - group.size + at] else return false
+    if element != wanted.element or (wanted.count is not none and count != wanted.count) {
+      return false
+    }
+  }
+
+  true
 }

@@ -66,3 +66,51 @@ test "agrees with trying every choice" (steps: List<Step>, first: Few, second: F
     expect composition.optional.has(first) == (0 < uses < ways.size)
   }
 }
+
+test "one choice may have one group, and another a different one somewhere else" {
+  expect how_often("ThSi(O,OH)4", "SiO4 OH") == "always"
+  expect how_often("ThSi(O,F)4", "SiO4 F") == "always"
+  expect how_often("ThSi(O,OH,F)4", "SiO4 OH") == "sometimes"
+}
+
+test "many choices in a row, or deep inside each other, take no time" {
+  expect how_often("(O,S)".repeat(200), "OS SO") == "sometimes"
+  expect how_often("S(".repeat(30) + "Fe" + ")O".repeat(30), "SO4") == "never"
+}
+
+// Each option is spelled out for the model, with a bar at the edge of a bracket or a vacancy.
+table Option  | text: Str | spelled: Str {
+  sulfur      | "S"       | "S."
+  oxygen      | "O"       | "O."
+  two_oxygens | "O2"      | "O2."
+  hydrogen    | "H"       | "H."
+  hydroxide   | "(OH)"    | "|O.H.|"
+  vacancy     | "□"       | "|"
+}
+
+table Sought | text: Str | spelled: Str {
+  sulfur     | "S"       | "S."
+  dioxide    | "SO2"     | "S.O2."
+  hydroxide  | "OH"      | "O.H."
+  three      | "SOH"     | "S.O.H."
+  doubled    | "OOH"     | "O.O.H."
+}
+
+type Site = List<Option> where 1 <= it.size <= 3
+type Sites = List<Site> where it.size <= 5
+
+test "finds a group just where trying every choice finds it" (sites: Sites) {
+  var text = "Fe", ways: List<Text> = ["Fe."]
+  for site in sites {
+    text.add("({site.map(option => option.text).join(",")})")
+    ways = ways.flat_map(way => site.map(option => way + option.spelled))
+  }
+
+  for first in Sought.all {
+    for second in Sought.all {
+      found = ways.count(way => way.contains(first.spelled) or way.contains(second.spelled))
+      expect how_often(text, "{first.text} {second.text}")
+        == if found == ways.size { "always" } else if found > 0 { "sometimes" } else { "never" }
+    }
+  }
+}
