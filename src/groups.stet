@@ -1,4 +1,6 @@
 // Looks in a formula for an element, or for a group of atoms such as CO3.
+part groups_spec
+
 import ./elements { Element }
 import ./formula { Formula }
 
@@ -36,7 +38,13 @@ pub fn read_group(text: Str) -> Group? {
 // Whether the formula has one of the groups. It needn't be the same one for every choice, so
 // `(P,As)O4` always has one of PO4 and AsO4. A group's atoms must be written side by side.
 pub fn has_any(whole: Formula, groups: [Group], certainty: Certainty) -> Bool {
+  claim result == is_there(whole, groups, certainty)
+
   marks = marks_of(whole, groups)
+  prove every way: Formula {
+    marks_show([mark_of(way, groups)], groups) == shows(way, groups)
+  }
+
   match certainty {
     :always => marks.all(mark => ends_in_group([mark], groups))
     :sometimes => marks.any(mark => ends_in_group([mark], groups))
@@ -52,54 +60,112 @@ data Progress { is_found: Bool = false, recent: List<Mark> = [] }
 
 // Every mark that some choice gives this part.
 fn marks_of(part: Formula, groups: [Group]) -> List<Mark> {
+  claim are_marks_of(result, part, groups)
+
+  prove if part is :atom(_, _) | :vacancy { is_way(part, part) }
   match part {
     :atom(element, count) => [:atom(element, count)]
     :vacancy => [:miss]
     :choice(options) => {
       var marks = List<Mark>()
-      for option in options { marks.extend(marks_of(option, groups)) }
+      for at, option in options {
+        invariant every earlier in 0..at {
+          every way: Formula {
+            if is_way(way, options[earlier]) { marks.has(mark_of(way, groups)) }
+          }
+        }
+
+        invariant every mark in marks {
+          any way: Formula { is_way(way, part) and mark_of(way, groups) == mark }
+        }
+
+        marks.extend(marks_of(option, groups))
+      }
+
       marks
     }
     :chain(parts) => {
-      ends = follow(parts, groups)
+      kept = (groups.map(group => group.size).max() else 1) - 1
+      ends = follow(parts, groups, kept)
       var marks = List<Mark>()
       if ends.any(end => end.is_found) { marks.push(:hit) }
       if ends.any(end => not end.is_found) { marks.push(:miss) }
+      proof marks_of_chain(part, parts, ends, marks, groups, kept)
       marks
     }
   }
 }
 
 // Every Progress that some choice leads to, by the end of a chain.
-fn follow(parts: [Formula], groups: [Group]) -> List<Progress> {
-  kept = (groups.map(group => group.size).max() else 1) - 1
+fn follow(parts: [Formula], groups: [Group], kept: Size) -> List<Progress> {
+  proved require every group in groups { group.size <= kept + 1 }
+  claim sum_up_all(result, parts, groups, kept)
+
   var reached: List<Progress> = [Progress {}]
-  for part in parts {
-    reached = advance(reached, marks_of(part, groups), groups, kept)
+  proof no_parts(reached[0], parts[..0], groups, kept)
+  for at, part in parts {
+    invariant sum_up_all(reached, parts[..at], groups, kept)
+
+    marks = marks_of(part, groups)
+    next = advance(reached, marks, groups, kept)
+    proof one_more_part(reached, next, marks, parts[..at + 1], groups, kept)
+    reached = next
   }
 
   reached
 }
 
 fn advance(reached: [Progress], marks: [Mark], groups: [Group], kept: Size) -> List<Progress> {
+  claim are_next(result, reached, marks, groups, kept)
+
   var next = Set<Progress>()
-  for progress in reached {
-    for mark in marks { next.add(progress.after(mark, groups, kept)) }
+  for at, progress in reached {
+    invariant every before in reached[..at] {
+      every mark in marks {
+        any after in next { after.follows(before, mark, groups, kept) }
+      }
+    }
+
+    invariant every after in next {
+      any before in reached {
+        any mark in marks { after.follows(before, mark, groups, kept) }
+      }
+    }
+
+    spec had = next
+    for done, mark in marks {
+      invariant every after in had { next.has(after) }
+      invariant every each in marks[..done] {
+        any after in next { after.follows(progress, each, groups, kept) }
+      }
+
+      invariant every after in next {
+        had.has(after) or any each in marks { after.follows(progress, each, groups, kept) }
+      }
+
+      next.add(progress.after(mark, groups, kept))
+    }
   }
 
   next.keys()
 }
 
 fn Progress.after(self, mark: Mark, groups: [Group], kept: Size) -> Progress {
+  claim result.follows(self, mark, groups, kept)
+
   marks = @recent + [mark]
   Progress { is_found: @is_found or ends_in_group(marks, groups), recent: marks.last_items(kept) }
 }
 
 fn ends_in_group(marks: [Mark], groups: [Group]) -> Bool {
+  claim result == marks_show(marks, groups)
+
   marks.last() is some(:hit) or groups.any(group => ends_with(marks, group))
 }
 
 fn ends_with(marks: [Mark], group: Group) -> Bool {
+  claim result == marks_end_with(marks, group)
+
   if group.size > marks.size { return false }
   for at, wanted in group {
     :atom(element, count) = marks[marks.size - group.size + at] else return false
