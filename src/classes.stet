@@ -1,5 +1,5 @@
 // The curator's rules for sorting species into chemical classes.
-import ./chemistry { Chemistry }
+import ./chemistry { Chemistry, is_written_in }
 import ./elements { Element }
 import ./formula { Formula }
 import ./groups { Certainty, Group }
@@ -103,18 +103,53 @@ pub fn Classes.unclassified(self) -> ClassId { @names.size - 1 }
 pub fn Classes.classify(self, species: Species) -> ClassId {
   // The first rule that fits decides.
   claim every at, rule in @rules {
-    if rule.fits(species) and not @rules[..at].any(earlier => earlier.fits(species)) {
+    if describes(rule.condition, species)
+        and not any earlier in @rules[..at] { describes(earlier.condition, species) } {
       result == rule.class
     }
   }
 
-  claim if not @rules.any(rule => rule.fits(species)) { result == @unclassified() }
+  claim if not any rule in @rules { describes(rule.condition, species) } {
+    result == @unclassified()
+  }
 
   @rules.first_where(rule => rule.fits(species))?.class else @unclassified()
 }
 
+// What each condition means in README.md. It looks only at the species' name and parsed formula.
+spec fn describes(condition: Condition, species: Species) -> Bool {
+  if condition is :species(names) {
+    return any name in names { name == species.name }
+  }
+
+  known = species.chemistry else return false
+  if condition is :all_of(tests) {
+    return every test in tests { is_true_of(test, known.formula) }
+  }
+
+  true
+}
+
+spec fn is_true_of(test: Test, formula: Formula) -> Bool {
+  match test {
+    :has(wanted, certainty) => groups.is_there(formula, wanted, certainty)
+    :only(allowed) => every element: Element {
+      allowed.has(element) or not is_written_in(formula, element)
+    }
+    :uncombined => not has_chain(formula)
+    :negated(inner) => not is_true_of(inner, formula)
+  }
+}
+
+spec fn has_chain(formula: Formula) -> Bool {
+  formula is :chain(_)
+    or (formula is :choice(options) and any option in options { has_chain(option) })
+}
+
 // Without a formula, a species can only be classified by name.
 fn Rule.fits(self, species: Species) -> Bool {
+  claim result == describes(@condition, species)
+
   match @condition {
     :species(names) => names.has(species.name)
     :all_of(tests) => species.chemistry is some(known) and tests.all(test => test.passes(known))
@@ -123,6 +158,8 @@ fn Rule.fits(self, species: Species) -> Bool {
 }
 
 fn Test.passes(self, chemistry: Chemistry) -> Bool {
+  claim result == is_true_of(self, chemistry.formula)
+
   match self {
     :has(wanted, certainty) => groups.has_any(chemistry.formula, wanted, certainty)
     :only(allowed) => {
@@ -136,6 +173,8 @@ fn Test.passes(self, chemistry: Chemistry) -> Bool {
 
 // Whether the formula is one element, as S8 is, or a choice of single elements, as (Au,Ag) is.
 fn is_uncombined(formula: Formula) -> Bool {
+  claim result == not has_chain(formula)
+
   match formula {
     :atom(_, _) | :vacancy => true
     :choice(options) => options.all(option => is_uncombined(option))

@@ -77,3 +77,43 @@ test mistakes_in {
   "A: species Amethyst"    => "1: Amethyst isn't a listed species"
   "A: otherwise\nB: has O" => `2: no species gets past the "otherwise" above this rule`
 }
+
+const samples: List<Text> = ["(Au,Ag)", "FeS2", "(Zn,Fe)S", "CaSO4", "Pb(S,Cr)O4", ""]
+
+// Each condition has an x for each of the samples that it fits, worked out by hand.
+table Clause  | text: Str          | fitting: Str {
+  uncombined  | "uncombined"       | "x....."
+  has_iron    | "has Fe"           | ".x...."
+  has_either  | "has Zn, Fe"       | ".xx..."
+  has_sulfate | "has SO4"          | "...x.."
+  has_a_group | "has SO4, CrO4"    | "...xx."
+  may_have    | "may have SO4, Ag" | "x..xx."
+  lacks       | "lacks Fe, Cr"     | "x..x.."
+  only        | "only Fe, S, Au"   | ".x...."
+  only_more   | "only Zn, Fe, S"   | ".xx..."
+}
+
+data Term { clause: Clause, is_negated: Bool }
+type Terms = List<Term> where 1 <= it.size <= 2
+type ClassName = Int where 0 <= it < 3
+data Line { class: ClassName, terms: Terms }
+
+fn Line.text(self) -> Text {
+  terms = @terms.map(term => "{if term.is_negated { "not " } else { "" }}{term.clause.text}")
+  "Class {@class}: {terms.join(" and ")}\n"
+}
+
+test "the first of the written rules that fits gives the class" (lines: List<Line>) {
+  rows = List.filled_by(samples.size, at => "S{at},species,\"{samples[at]}\",\n")
+  reference = Reference.read("name,status,formula,refers to\n{rows.join("")}")
+  classes = Classes.read(lines.map(line => line.text()).join(""), reference)
+  for at, species in reference.species {
+    first = lines.first_where(line => {
+      samples[at] != ""
+        and line.terms.all(term => (term.clause.fitting[at] == 'x') != term.is_negated)
+    })
+
+    expect classes.names[classes.classify(species)]
+      == if first is some(line) { "Class {line.class}" } else { "(no class)" }
+  }
+}

@@ -26,6 +26,12 @@ pub fn Collection.new(
 ) -> Collection {
   claim result.specimens.size == (old specimens).size
 
+  // Each species has one class, which is the one that the rules give it.
+  claim result.class_of.size == result.reference.species.size
+  claim every id, species in result.reference.species {
+    result.class_of[id] == result.classes.classify(species)
+  }
+
   // A specimen counts once under each of its species.
   claim every id: SpeciesId {
     result.by_species.of(id) == result.specimens.count(specimen => specimen.species.has(id))
