@@ -3,7 +3,7 @@ import ./catalog { Specimen }
 import ./classes { ClassId }
 import ./collection { Collection }
 import ./layout { count, numbers, words }
-import ./places { PlaceId }
+import ./places { PlaceId, lies_in }
 import ./tally { Tally }
 
 // A region is a place in the outline's top levels. It holds all that's found inside it.
@@ -15,6 +15,12 @@ pub type Regions {
 }
 
 pub fn Regions.of(collection: Collection, depth: Int) -> Regions {
+  // A specimen counts once in each of its regions.
+  claim every region: PlaceId {
+    result.specimens.of(region)
+      == collection.specimens.count(each => regions_of(each, collection, depth).has(region))
+  }
+
   places = collection.places.all
   held = tally.count(collection.specimens, specimen => {
     regions_of(specimen, collection, depth)
@@ -33,6 +39,15 @@ pub fn Regions.of(collection: Collection, depth: Int) -> Regions {
 }
 
 fn regions_of(specimen: Specimen, collection: Collection, depth: Int) -> List<PlaceId> {
+  // Those are its place and the places around that, down to the depth. With no place, it has none.
+  claim every region: PlaceId {
+    result.has(region)
+      == (specimen.origin is :place(place)
+        and lies_in(collection.places.all, place, region)
+        and collection.places.all.get(region) is some(outer)
+        and outer.depth <= depth)
+  }
+
   :place(place) = specimen.origin else return []
   collection.places.lineage(place).filter(each => collection.places.all[each].depth <= depth)
 }
