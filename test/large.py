@@ -55,7 +55,7 @@ with open("places.txt", "w") as file:
         file.write(f"  Country {country}\n")
         file.writelines(f"    Mine {mine}\n" for mine in range(100))
 
-rows, specimens = [], []
+rows, specimens, unresolved_names, unresolved_localities = [], [], [], []
 for number in range(SPECIMENS):
     picks = [int(SPECIES * rng.random() ** 40) for _ in range(rng.randrange(5))]
     names = [rng.choice("SSVOA") + str(pick) for pick in picks] + ["Mud"] * (number % 50 == 0)
@@ -66,6 +66,8 @@ for number in range(SPECIMENS):
     rows += [(number, "; ".join(part).lower(), locality) for part in parts]
     regions = [f"Continent {country // 40}", f"Country {country}"] if is_placed else ["(no place)"]
     specimens.append((str(number), {meaning[name] for name in names} - {None}, regions))
+    unresolved_names.append({name.lower() for name in names if meaning[name] is None})
+    unresolved_localities.append(set() if is_placed else {locality})
 rng.shuffle(rows)
 write_csv("catalog.csv", [("number", "minerals", "locality")] + rows)
 
@@ -105,6 +107,9 @@ check("Holdings by region", 0, (regions for _, _, regions in specimens))
 finds = {(region, s) for _, species, regions in specimens for region in regions for s in species}
 check("Holdings by region", 2, ({region} for region, _ in finds))
 check("Gaps: missing species", 0, ({name} for s, name in class_of.items() if s not in held))
+
+check("Unresolved names", 0, unresolved_names)
+check("Unresolved localities", 0, unresolved_localities)
 
 for column, name in enumerate(CLASSES):
     check("Specimens by class and region", column, (
