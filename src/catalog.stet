@@ -146,18 +146,11 @@ fn origin_of(locations: [Location], places: Places) -> Origin {
       found.has(place) == any each in locations[..at] { reaches(each, place) }
     }
 
-    invariant found.is_empty() == locations[..at].all(each => each is :unrecorded)
-
     match location {
       :at(place) | :within(place) => found.push(place)
       :ambiguous(_) | :unknown => return :unresolved
       :unrecorded => {}
     }
-  }
-
-  prove every place: PlaceId {
-    all_agree_on(place, locations, places)
-      == (found.has(place) and every outer in found { lies_in(places.all, place, outer) })
   }
 
   // A place comes after those that it's inside, so only the last can be inside all the others.

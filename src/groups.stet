@@ -41,10 +41,6 @@ pub fn has_any(whole: Formula, groups: [Group], certainty: Certainty) -> Bool {
   claim result == is_there(whole, groups, certainty)
 
   marks = marks_of(whole, groups)
-  prove every way: Formula {
-    marks_show([mark_of(way, groups)], groups) == shows(way, groups)
-  }
-
   match certainty {
     :always => marks.all(mark => ends_in_group([mark], groups))
     :sometimes => marks.any(mark => ends_in_group([mark], groups))
@@ -62,7 +58,6 @@ data Progress { is_found: Bool = false, recent: List<Mark> = [] }
 fn marks_of(part: Formula, groups: [Group]) -> List<Mark> {
   claim are_marks_of(result, part, groups)
 
-  prove if part is :atom(_, _) | :vacancy { is_way(part, part) }
   match part {
     :atom(element, count) => [:atom(element, count)]
     :vacancy => [:miss]
@@ -73,10 +68,6 @@ fn marks_of(part: Formula, groups: [Group]) -> List<Mark> {
           every way: Formula {
             if is_way(way, options[earlier]) { marks.has(mark_of(way, groups)) }
           }
-        }
-
-        invariant every mark in marks {
-          any way: Formula { is_way(way, part) and mark_of(way, groups) == mark }
         }
 
         marks.extend(marks_of(option, groups))
@@ -96,14 +87,14 @@ fn marks_of(part: Formula, groups: [Group]) -> List<Mark> {
   }
 }
 
-// Every Progress that some choice leads to, by the end of a chain.
+// Every Progress that some choice leads to, by the end of a chain. It keeps the last `kept` marks.
 fn follow(parts: [Formula], groups: [Group], kept: Size) -> List<Progress> {
   proved require every group in groups { group.size <= kept + 1 }
   claim sum_up_all(result, parts, groups, kept)
 
   var reached: List<Progress> = [Progress {}]
-  proof no_parts(reached[0], parts[..0], groups, kept)
   for at, part in parts {
+    // Each way to make the choices so far has its Progress, and each Progress has such a way.
     invariant sum_up_all(reached, parts[..at], groups, kept)
 
     marks = marks_of(part, groups)
@@ -137,10 +128,6 @@ fn advance(reached: [Progress], marks: [Mark], groups: [Group], kept: Size) -> L
       invariant every after in had { next.has(after) }
       invariant every each in marks[..done] {
         any after in next { after.follows(progress, each, groups, kept) }
-      }
-
-      invariant every after in next {
-        had.has(after) or any each in marks { after.follows(progress, each, groups, kept) }
       }
 
       next.add(progress.after(mark, groups, kept))

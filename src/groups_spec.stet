@@ -137,31 +137,6 @@ spec fn are_next(
     }
 }
 
-proof fn marks_spell_group(marks: [Mark], picks: [Formula], group: Group, groups: [Group]) {
-  require are_last_marks(marks, picks, groups), marks.size >= min(group.size, picks.size)
-  claim marks_end_with(marks, group) == ends_at(picks, picks.size - 1, group)
-
-  if group.size <= marks.size {
-    prove every at, wanted in group {
-      marks[marks.size - group.size + at] == mark_of(picks[picks.size - group.size + at], groups)
-    }
-  }
-}
-
-proof fn last_pick_shows(picks: [Formula], groups: [Group]) {
-  require picks.size > 0
-  claim chain_shows(picks, groups)
-    == (chain_shows(picks[..picks.size - 1], groups)
-      or shows(picks[picks.size - 1], groups)
-      or any group in groups { ends_at(picks, picks.size - 1, group) })
-
-  prove every at in 0..picks.size - 1 {
-    every group in groups {
-      ends_at(picks, at, group) == ends_at(picks[..picks.size - 1], at, group)
-    }
-  }
-}
-
 proof fn one_more_pick(
   before: Progress,
   after: Progress,
@@ -173,21 +148,6 @@ proof fn one_more_pick(
   require before.sums_up(picks[..picks.size - 1], groups, kept)
   require after.follows(before, mark_of(picks[picks.size - 1], groups), groups, kept)
   claim after.sums_up(picks, groups, kept)
-
-  last = picks[picks.size - 1]
-  marks = before.recent + [mark_of(last, groups)]
-  prove are_last_marks(marks, picks, groups)
-  prove every group in groups {
-    marks_end_with(marks, group) == ends_at(picks, picks.size - 1, group)
-  } by {
-    marks_spell_group(marks, picks, group, groups)
-  }
-
-  prove marks_show(marks, groups)
-    == (shows(last, groups) or any group in groups { ends_at(picks, picks.size - 1, group) })
-  last_pick_shows(picks, groups)
-  prove after.is_found == chain_shows(picks, groups)
-  prove are_last_marks(after.recent, picks, groups)
 }
 
 proof fn one_more_part(
@@ -211,8 +171,6 @@ proof fn one_more_part(
     }
   } by {
     prove are_ways(picks[..last], parts[..last])
-    prove marks.has(mark_of(picks[last], groups))
-    prove any before in reached { before.sums_up(picks[..last], groups, kept) }
     prove every before: Progress, after: Progress {
       if before.sums_up(picks[..last], groups, kept)
           and after.follows(before, mark_of(picks[last], groups), groups, kept) {
@@ -233,17 +191,8 @@ proof fn one_more_part(
       }
     }
   } by {
-    prove (picks + [way])[..last] == picks
     one_more_pick(before, after, picks + [way], groups, kept)
-    prove are_ways(picks + [way], parts)
   }
-}
-
-proof fn no_parts(start: Progress, parts: [Formula], groups: [Group], kept: Size) {
-  require parts.size == 0, not start.is_found, start.recent.size == 0
-  claim sum_up_all([start], parts, groups, kept)
-
-  prove are_ways(parts, parts) and start.sums_up(parts, groups, kept)
 }
 
 proof fn marks_of_chain(

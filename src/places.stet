@@ -161,7 +161,6 @@ fn Places.match_keys(self, keys: [Text]) -> Location {
     return :ambiguous(candidates)
   }
 
-  prove @is_certain(keys, count, place)
   if count == keys.size { :at(place) } else { :within(place) }
 }
 

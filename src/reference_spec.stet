@@ -111,17 +111,10 @@ proof fn resolves_if_certain(meanings: Map<Text, Meaning>, entries: [Entry]) {
         and meaning.candidates is [only]
         and only == id)
   } by {
-    if meanings.get(key) is some(meaning) {
-      lone_candidate(meaning, key, entries, id)
-    } else {
+    // A name that no row has leads nowhere.
+    if not meanings.has(key) {
       prove is_closed(entries, key, Set<Int>())
       prove not could_be(entries, key, id)
     }
   }
-}
-
-proof fn lone_candidate(meaning: Meaning, key: Text, entries: [Entry], id: SpeciesId) {
-  require meaning.is_of(key, entries)
-  claim can_only_be(entries, key, id)
-    == (not meaning.is_group and meaning.candidates is [only] and only == id)
 }

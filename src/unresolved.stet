@@ -91,13 +91,6 @@ fn find_queries(
 
   var queries = Map<Text, Query>()
   for position, specimen in specimens {
-    invariant every key: Text, at: Int {
-      is_listed(queries, key, at)
-        == (0 <= at < position and any wording in wordings_of(specimens[at]) {
-          name_key(wording) == key and is_unresolved(wording)
-        })
-    }
-
     add_queries(edit queries, position, wordings_of(specimen), is_unresolved)
   }
 
