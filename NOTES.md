@@ -10,6 +10,8 @@
   species, elements and places that she lists and doesn't hold, and the classes that a region lacks.
 - **Are rows with the same catalog number one specimen?** Here they are, since many catalogs have a
   row for each mineral. The report lists those numbers, in case one was given out twice.
+- **Is a period before water a dot or a decimal point?** `SiO2.0-2H2O` and `Na1.0-2H2O` look alike.
+  Both are read as hydrates with optional water. A curator who means 1.0 to 2 writes `Na(1.0-2)H2O`.
 
 ## Rules that must always hold
 1. A specimen counts once in every total of specimens, however many minerals or rows it has.
@@ -34,7 +36,7 @@
 - A period before an amount of `H2O` is a hydrate's dot, unless it follows a lone 0.
 - The H and O of water count as elements of the species, in the tables and in the rules.
 - A group in a rule matches atoms that are written side by side with those counts, so `SO4` isn't
-  found in `S2O8`.
+  found in `S2O8`. A vacancy, or a bracket around several atoms, keeps its neighbors apart.
 - A locality is matched from its largest part inward, and the specimen counts at the last part that
   matched. If the largest part is unknown, the specimen has no place.
 - If a name belongs to a place and to one inside it, as New York does, it means the outer one.
