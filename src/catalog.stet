@@ -17,21 +17,23 @@ pub fn read(text: Str, reference: Reference, places: Places) -> List<Specimen> {
   specimens_of(read_entries(text), reference, places)
 }
 
-fn specimens_of(entries: [Entry], reference: Reference, places: Places) -> List<Specimen> {
+fn specimens_of(take entries: List<Entry>, reference: Reference, places: Places) -> List<Specimen> {
   // Every row belongs to a specimen, and no two specimens share a number.
-  claim every entry in entries { result.any(specimen => specimen.number == entry.number) }
+  claim every entry in old entries { result.any(specimen => specimen.number == entry.number) }
   claim every at, specimen in result {
     every earlier in 0..at { result[earlier].number != specimen.number }
   }
 
   // A specimen has all that its rows say, and its species and its place come from that.
-  claim every specimen in result { specimen.record.gathers(specimen.number, entries) }
+  claim every specimen in result { specimen.record.gathers(specimen.number, old entries) }
   claim every specimen in result {
     specimen.species == species_named(specimen.record.names, reference)
       and specimen.origin == specimen.record.origin(places)
   }
 
-  merge_rows(entries).map((number, record) => Specimen {
+  records = merge_rows(entries)
+  entries = []  // A large catalog's rows are freed before its specimens are built.
+  records.map((number, record) => Specimen {
     number,
     record,
     species: species_named(record.names, reference),
