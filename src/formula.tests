@@ -102,3 +102,11 @@ test "water that's typed with a zero is refused" {
     == "H20 has a zero for the letter O"
   expect read_as("C18H20") == "[C18 H20]"
 }
+
+test "a comma that may not be a choice is refused" {
+  expect read_as(each("Ca1,5SiO4", "K(Si2,5Al1,5O10)", "CuSO4,5H2O"))
+    == "a comma between digits is unclear: write 1.5, ·2H2O or (CO3, 2Cl)"
+  expect read_as(each("MgSO4,H2O", "CaSO4, 2H2O", "Zn,FeS"))
+    == "interchangeable parts need brackets, and water needs a dot"
+  expect read_as("Pb2(CO3, 2Cl)") == "[Pb2 ([C O3]|Cl)]"
+}
