@@ -110,3 +110,40 @@ test "a comma that may not be a choice is refused" {
     == "interchangeable parts need brackets, and water needs a dot"
   expect read_as("Pb2(CO3, 2Cl)") == "[Pb2 ([C O3]|Cl)]"
 }
+
+// The tests below write one formula in two ways: as README.md does, and as another source might.
+// The other spelling may be refused, but it mustn't be read as something else.
+fn is_misread(spelling: Str, meant: Str) -> Bool {
+  right = outline(parse(meant))
+  formula = parse(spelling) catch _ { return false }
+  outline(formula) != right
+}
+
+table Part  | text: Str {
+  iron      | "Fe"
+  sulfur    | "S"
+  oxygen    | "O"
+  hydroxide | "(OH)"
+  either    | "(Na,K)"
+}
+
+type Count = Int where 1 <= it <= 12
+type Compound = List<(Part, Count)> where 1 <= it.size <= 3
+
+fn written(compound: Compound) -> Text {
+  compound.map(((part, count)) => part.text + if count == 1 { "" } else { "{count}" }).join("")
+}
+
+test "a comma for a point or a dot is never misread" (left: Compound, right: Compound) {
+  for (open, close) in [("", ""), ("K(", ")2")] {
+    meant = "{open}{written(left)}Al1.5{written(right)}{close}"
+    expect not is_misread(meant.replace(".", ","), meant)
+  }
+
+  for amount in ["", "2", "n"] {
+    meant = "{written(left)}·{amount}H2O"
+    for comma in [",", ", "] { expect not is_misread(meant.replace("·", comma), meant) }
+  }
+
+  expect not is_misread("Zn,Fe{written(right)}", "(Zn,Fe){written(right)}")
+}
