@@ -34,6 +34,8 @@
   makes its part optional. `n` and `1-x` are taken to be above zero.
 - `Fe2+x` is an amount, and not a charge. Before a bracket, as in `Fe3+(1-x)`, it's a charge.
 - A period before an amount of `H2O` is a hydrate's dot, unless it follows a lone 0.
+- A comma between two digits is a mistake, so a choice is written `(CO3, 2Cl)`. Only single
+  elements, as in `Au,Ag`, are interchangeable without brackets.
 - The H and O of water count as elements of the species, in the tables and in the rules.
 - A group in a rule matches atoms that are written side by side with those counts, so `SO4` isn't
   found in `S2O8`. A vacancy, or a bracket around several atoms, keeps its neighbors apart.

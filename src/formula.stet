@@ -31,13 +31,23 @@ pub fn parse(text: Str) -> Formula {
     fail Unreadable { reason: "H20 has a zero for the letter O" }
   }
 
+  if has_decimal_comma(plain) {
+    fail Unreadable { reason: "a comma between digits is unclear: write 1.5, ·2H2O or (CO3, 2Cl)" }
+  }
+
   var input = scan.new(plain)
-  formula = parse_choices(edit input) catch TooDeep(_) {
+  options = parse_options(edit input) catch TooDeep(_) {
     fail Unreadable { reason: "its brackets are nested too deeply" }
   }
 
   if not input.is_at_end() { fail unexpected(input, "expected an element") }
-  formula
+
+  // Without brackets, nothing says how much of `Zn,FeS` is interchangeable.
+  if options.size > 1 and options.any(option => option is not :atom(_, _)) {
+    fail Unreadable { reason: "interchangeable parts need brackets, and water needs a dot" }
+  }
+
+  choice_of(options)
 }
 
 // Gives each typeset sign its keyboard form. Superscripts are charges, which nothing here uses.
@@ -66,12 +76,12 @@ fn unexpected(input: Scanner, problem: Str) -> Unreadable {
 }
 
 // Reads interchangeable parts, such as `OH,F`.
-fn parse_choices(edit input: Scanner) -> Formula {
+fn parse_options(edit input: Scanner) -> List<Formula> {
   max_depth 64  // Real formulas nest three or four deep. This only protects the stack.
 
   var options: List<Formula> = [parse_sections(edit input)]
   while input.eat(",") { options.push(parse_sections(edit input)) }
-  if options.size == 1 { options[0] } else { :choice(options) }
+  options
 }
 
 // Reads parts that are joined by dots, such as `CaSO4·2H2O`.
@@ -105,7 +115,7 @@ fn parse_part(edit input: Scanner) -> Formula? {
   if input.eat("□") or input.eat("[]") { return :vacancy }
   for (open, close) in [("(", ")"), ("[", "]"), ("\{", "}")] {
     if input.eat(open) {
-      inner = parse_choices(edit input)
+      inner = choice_of(parse_options(edit input))
       if not input.eat(close) { fail unexpected(input, "expected \"{close}\"") }
       return inner
     }
@@ -220,6 +230,18 @@ fn is_water(rest: Str) -> Bool {
 fn has_mistyped_water(text: Str) -> Bool {
   sections = text.split_in(dots).list()
   sections[1..].any(section => section[section.skip(0, before_water)..].starts_with("H20"))
+}
+
+fn has_decimal_comma(text: Str) -> Bool {
+  for at in 0..text.size {
+    if text.bytes[at..] is ['0'..='9', ',', '0'..='9', ..] { return true }
+  }
+
+  false
+}
+
+fn choice_of(take options: List<Formula>) -> Formula {
+  if options.size == 1 { options[0] } else { :choice(options) }
 }
 
 fn chain_of(take parts: List<Formula>) -> Formula {
