@@ -97,6 +97,11 @@ test "water is optional just if its amount may be zero, however it's typed" {
 // A period before water is a hydrate's dot, unless a bracket makes it a decimal point.
 expect split("Na1.0-2H2O") == "Na / H O" and split("Na(1.0-2)H2O") == "H O Na / "
 
+test "the first term of an amount isn't taken for a charge" {
+  expect split("Na3-(x+y)CaxKyCl3") == "Na Cl / K Ca"
+  expect split("CaAl1+0.5xSiO6") == "O Al Si Ca / "
+}
+
 // Anorthite, whose sodium falls to nothing as its calcium rises.
 expect split("Na0.1-0.0Ca0.9-1.0Al1.9-2.0Si2.1-2.0O8") == "O Al Si Ca / Na"
 
