@@ -102,6 +102,18 @@ test "the first term of an amount isn't taken for a charge" {
   expect split("CaAl1+0.5xSiO6") == "O Al Si Ca / "
 }
 
+test "an amount that starts above zero is required, whatever terms follow" {
+  first = each("1", "3", "12", "1.5", "2-y")
+  for factor in ["", "2", "10", "0.5"] {
+    for variable in ["x", "n", "z/2"] {
+      term = factor + variable
+      for rest in ["+{term}", "-{term}", "-({term})", "-(y+{term})", "-({term})-y"] {
+        expect split("Fe{first}{rest}S") == "S Fe / " and split("Fe({first}{rest})S") == "S Fe / "
+      }
+    }
+  }
+}
+
 // Anorthite, whose sodium falls to nothing as its calcium rises.
 expect split("Na0.1-0.0Ca0.9-1.0Al1.9-2.0Si2.1-2.0O8") == "O Al Si Ca / Na"
 
