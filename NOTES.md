@@ -32,7 +32,8 @@
 - A formula on a row that isn't a species is ignored. A species' unreadable formula is a mistake.
 - An amount may be zero if its first term has `x`, `y` or `z`, or if it's a range from or to 0. That
   makes its part optional. `n` and `1-x` are taken to be above zero.
-- `Fe2+x` is an amount, and not a charge. Before a bracket, as in `Fe3+(1-x)`, it's a charge.
+- `Fe2+x`, `Al1+0.5x` and `Na3-(x+y)` are amounts. A plus before a bracket, as in `Fe3+(1-x)`, is a
+  charge.
 - A period before an amount of `H2O` is a hydrate's dot, unless it follows a lone 0.
 - A comma between two digits is a mistake, so a choice is written `(CO3, 2Cl)`. Only single
   elements, as in `Au,Ag`, are interchangeable without brackets.

@@ -20,6 +20,8 @@ const digits = ascii_set("0123456789")
 const spaces = ascii_set(" ")
 const signs = ascii_set("+-")
 const decimal_digits = ascii_set("0123456789.")
+const variables = ascii_set("nxyz")
+const in_amount = ascii_set("0123456789./+-nxyz")
 const dots = ascii_set("*.")
 const before_water = ascii_set("0123456789/+-nxyz([\{ ")
 const water_spellings: List<Text> = ["H2O", "(H2O)", "[H2O]", "\{H2O}"]
@@ -155,9 +157,21 @@ fn skip_charge(edit input: Scanner) {
 // Whether a sign joins two terms, as in `1-x`, `1+x` and `2-3`. In `Fe2+3` it ends a charge.
 fn continues_amount(rest: Str) -> Bool {
   match rest.bytes {
-    ['+' | '-', 'n' | 'x'..='z', ..] | ['-', '0'..='9', ..] => true
-    ['+', '0'..='9', 'x'..='z', ..] => true
+    ['-', '0'..='9', ..] => true
+    ['-', '(', ..] => bracketed_term(rest[1..]) is not none
+    ['+' | '-', ..] => rest.get(rest.skip(1, decimal_digits)) is some(next) and variables.has(next)
     else => false
+  }
+}
+
+// Returns the `(x+y)` that the text starts with, if it starts with such a term.
+fn bracketed_term(text: Str) -> Str? {
+  if not text.starts_with("(") { return none }
+  end = text.skip(1, in_amount)
+  if text.get(end) == ')' and text[..end].find_in(variables) is not none {
+    text[..end + 1]
+  } else {
+    none
   }
 }
 
@@ -184,7 +198,7 @@ fn parse_amount(edit input: Scanner, is_leading: Bool) -> Amount {
 // A range may have its zero at either end, as in `Na1-0Ca0-1`, so this is asked of every term.
 fn is_zero(term: Str) -> Bool { term[..term.skip(0, decimal_digits)].to_float() == 0.0 }
 
-// Reads terms that are joined by signs, such as `1-x` or `2-3`.
+// Reads terms that are joined by signs, such as `1-x`, `2-3` or `3-(x+y)`.
 fn eat_terms(edit input: Scanner, is_point_decimal: Bool) -> List<Text> {
   first = eat_term(edit input, is_point_decimal)
   if first.is_empty() { return [] }
@@ -192,7 +206,12 @@ fn eat_terms(edit input: Scanner, is_point_decimal: Bool) -> List<Text> {
   var terms: List<Text> = [first]
   while continues_amount(input.rest) {
     input.skip_while(signs)
-    terms.push(eat_term(edit input, is_point_decimal))
+    if bracketed_term(input.rest) is some(term) {
+      terms.push(term)
+      _ = input.eat(term)
+    } else {
+      terms.push(eat_term(edit input, is_point_decimal))
+    }
   }
 
   terms
