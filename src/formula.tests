@@ -147,3 +147,12 @@ test "a comma for a point or a dot is never misread" (left: Compound, right: Com
 
   expect not is_misread("Zn,Fe{written(right)}", "(Zn,Fe){written(right)}")
 }
+
+test "a sign that joins two compounds isn't a charge or a range" {
+  expect read_as("Mg2SiO4-Fe2SiO4")
+    == `expected a series written as (Mg,Fe), or a charge as ^2-^, at "4-Fe2SiO4"`
+  expect read_as(each("CaSO4+2H2O", "CaSO4-2H2O", "CaSO4+xH2O"))
+    == `expected a dot, and not a sign, before the water at "H2O"`
+  expect read_as("Pb2+2(S6+O3S2-)(S3)-·H2O") == "[[Pb2 [S O3 S] S3] [H2 O]]"
+  expect read_as(each("S^2-^Fe^2+^H2O", "S²⁻Fe²⁺H2O")) == "[S Fe H2 O]"
+}
