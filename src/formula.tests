@@ -156,3 +156,17 @@ test "a sign that joins two compounds isn't a charge or a range" {
   expect read_as("Pb2+2(S6+O3S2-)(S3)-·H2O") == "[[Pb2 [S O3 S] S3] [H2 O]]"
   expect read_as(each("S^2-^Fe^2+^H2O", "S²⁻Fe²⁺H2O")) == "[S Fe H2 O]"
 }
+
+test "compounds that a sign joins are never misread" (left: Compound, right: Compound) {
+  (first, second) = (written(left), written(right))
+  for dash in ["-", "–", "- ", " - "] {
+    expect not is_misread("{first}{dash}{second}", "({first},{second})")
+    expect not is_misread("K({first}{dash}{second})", "K({first},{second})")
+  }
+
+  for sign in ["+", "-", " + "] {
+    for amount in ["", "2", "2 ", "0.5", "n", "x", "0-2"] {
+      expect not is_misread("{first}{sign}{amount}H2O", "{first}·{amount}H2O")
+    }
+  }
+}
