@@ -37,6 +37,8 @@
 - A period before an amount of `H2O` is a hydrate's dot, unless it follows a lone 0.
 - A comma between two digits is a mistake, so a choice is written `(CO3, 2Cl)`. Only single
   elements, as in `Au,Ag`, are interchangeable without brackets.
+- A dash before another part, as in `Mg2SiO4-Fe2SiO4`, is a mistake, and so is a sign in place of
+  water's dot, as in `CaSO4+2H2O`. A charge there is raised, or written as `^2-^`.
 - The H and O of water count as elements of the species, in the tables and in the rules.
 - A group in a rule matches atoms that are written side by side with those counts, so `SO4` isn't
   found in `S2O8`. A vacancy, or a bracket around several atoms, keeps its neighbors apart.

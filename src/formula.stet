@@ -102,9 +102,7 @@ fn parse_chain(edit input: Scanner) -> Formula {
   loop {
     input.skip_while(spaces)
     part = parse_part(edit input) else break
-    skip_charge(edit input)
-    amount = parse_amount(edit input, is_leading: false)
-    skip_charge(edit input)
+    amount = parse_suffix(edit input)
     parts.push(with_presence(with_count(part, amount.count), amount))
   }
 
@@ -136,6 +134,31 @@ fn parse_part(edit input: Scanner) -> Formula? {
 
   fail unexpected(input, "unknown element")
 }
+
+// Reads what follows a part: its amount, with a charge on either side.
+fn parse_suffix(edit input: Scanner) -> Amount {
+  start = input
+  skip_charge(edit input)
+  amount = parse_amount(edit input, is_leading: false)
+  skip_charge(edit input)
+
+  suffix = input.text_since(start.offset())
+  if suffix.has('^') or suffix.ends_with(")") { return amount }
+
+  // A bare sign may be there to join two compounds, as in `CaSO4+2H2O` and `Au-Ag`.
+  input.skip_while(spaces)
+  if suffix.find_in(signs) is not none and input.rest.starts_with("H2O") {
+    fail unexpected(input, "expected a dot, and not a sign, before the water")
+  }
+
+  if suffix.ends_with("-") and not suffix.ends_with("--") and starts_part(input) {
+    fail unexpected(start, "expected a series written as (Mg,Fe), or a charge as ^2-^,")
+  }
+
+  amount
+}
+
+fn starts_part(input: Scanner) -> Bool { input.peek() is some('A'..='Z' | '(' | '[' | '{' | '□') }
 
 // Skips a charge, such as `2+`, `-`, `^3+^` or `(III)`.
 fn skip_charge(edit input: Scanner) {
