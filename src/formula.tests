@@ -170,3 +170,11 @@ test "compounds that a sign joins are never misread" (left: Compound, right: Com
     }
   }
 }
+
+test "a count isn't thrown away as a charge" {
+  expect read_as("Na+NO3-") == "[Na N O3]" and read_as("(NH4+,K+)Cl") == "[([N H4]|K) Cl]"
+  expect read_as("Ca2+CO32-") == `expected a count and a charge written as O3^2-^ at "32-"`
+  expect read_as("CaCO³")
+    == "a raised number has no sign: write a count as CO3, or a charge as Fe³⁺"
+  expect read_as("Fe⁺³(O2-,F1-)") == "[Fe (O|F)]" and read_as("Fe²+O") == "[Fe O]"
+}
