@@ -178,3 +178,29 @@ test "a count isn't thrown away as a charge" {
     == "a raised number has no sign: write a count as CO3, or a charge as Fe³⁺"
   expect read_as("Fe⁺³(O2-,F1-)") == "[Fe (O|F)]" and read_as("Fe²+O") == "[Fe O]"
 }
+
+fn raised(text: Str) -> Text {
+  var spelling: Text = text
+  for at, char in "⁰¹²³⁴⁵⁶⁷⁸⁹⁺⁻".char_list() {
+    spelling = spelling.replace("0123456789+-"[at..at + 1], "{char}")
+  }
+
+  spelling
+}
+
+test "a group keeps its count, however it and its charge are typed" {
+  atoms = each("SO", "NH", "BF")
+  for count in 2..=12 {
+    meant = "K({atoms}{count})"
+    expect not is_misread(raised(meant), meant)
+    for charge in ["+", "-", "2+", "2-", "3-"] {
+      for marked in ["^{charge}^", raised(charge)] {
+        expect read_as("K({atoms}{count}{marked})") == read_as(meant)
+      }
+
+      // O2- is how the oxide ion is written, as NOTES.md says.
+      bare = "K({atoms}{count}{charge})"
+      expect is_misread(bare, meant) == (bare == "K(SO2-)")
+    }
+  }
+}
