@@ -28,6 +28,12 @@ const water_spellings: List<Text> = ["H2O", "(H2O)", "[H2O]", "\{H2O}"]
 const oxidation_states: List<Text> = ["(I)", "(II)", "(III)", "(IV)", "(V)", "(VI)", "(VII)"]
 
 pub fn parse(text: Str) -> Formula {
+  if has_raised_count(text) {
+    fail Unreadable {
+      reason: "a raised number has no sign: write a count as CO3, or a charge as Fe³⁺",
+    }
+  }
+
   plain = plain_spelling(text)
   if has_mistyped_water(plain) {
     fail Unreadable { reason: "H20 has a zero for the letter O" }
@@ -102,7 +108,7 @@ fn parse_chain(edit input: Scanner) -> Formula {
   loop {
     input.skip_while(spaces)
     part = parse_part(edit input) else break
-    amount = parse_suffix(edit input)
+    amount = parse_suffix(edit input, part)
     parts.push(with_presence(with_count(part, amount.count), amount))
   }
 
@@ -136,9 +142,10 @@ fn parse_part(edit input: Scanner) -> Formula? {
 }
 
 // Reads what follows a part: its amount, with a charge on either side.
-fn parse_suffix(edit input: Scanner) -> Amount {
+fn parse_suffix(edit input: Scanner, part: Formula) -> Amount {
   start = input
-  skip_charge(edit input)
+  count = count_before_sign(part, input.rest)
+  if count is none { skip_charge(edit input) }
   amount = parse_amount(edit input, is_leading: false)
   skip_charge(edit input)
 
@@ -147,15 +154,34 @@ fn parse_suffix(edit input: Scanner) -> Amount {
 
   // A bare sign may be there to join two compounds, as in `CaSO4+2H2O` and `Au-Ag`.
   input.skip_while(spaces)
-  if suffix.find_in(signs) is not none and input.rest.starts_with("H2O") {
-    fail unexpected(input, "expected a dot, and not a sign, before the water")
+  var ahead = copy input
+  ahead.skip_while(decimal_digits)
+  if suffix.find_in(signs) is not none and ahead.rest.starts_with("H2O") {
+    fail unexpected(ahead, "expected a dot, and not a sign, before the water")
   }
 
   if suffix.ends_with("-") and not suffix.ends_with("--") and starts_part(input) {
     fail unexpected(start, "expected a series written as (Mg,Fe), or a charge as ^2-^,")
   }
 
+  if count is some(number) and number.size > 1 and amount.count is not none {
+    fail unexpected(start, "expected a count and a charge written as O3^2-^")
+  }
+
   amount
+}
+
+// H, O and F have just one charge each, so any other number before a sign, as in `NO3-`, counts
+// them.
+fn count_before_sign(part: Formula, rest: Str) -> Str? {
+  :atom(element, _) = part else return none
+  number = rest[..rest.skip(0, digits)]
+  if number.is_empty() or not signs.has(try rest.get(number.size)) { return none }
+  match elements.symbol(element) {
+    "H" | "F" => number
+    "O" if not rest.starts_with("2-") => number
+    else => none
+  }
 }
 
 fn starts_part(input: Scanner) -> Bool { input.peek() is some('A'..='Z' | '(' | '[' | '{' | '□') }
@@ -272,6 +298,23 @@ fn is_water(rest: Str) -> Bool {
 fn has_mistyped_water(text: Str) -> Bool {
   sections = text.split_in(dots).list()
   sections[1..].any(section => section[section.skip(0, before_water)..].starts_with("H20"))
+}
+
+// Old books raise their counts, as in `SiO²`. A charge has a sign beside its number.
+fn has_raised_count(text: Str) -> Bool {
+  var has_number = false, has_sign = false
+  for char in "{text} ".chars {
+    match char {
+      '⁰' | '¹' | '²' | '³' | '⁴'..='⁹' => has_number = true
+      '⁺' | '⁻' | '+' | '-' | '–' | '−' => has_sign = true
+      else => {
+        if has_number and not has_sign { return true }
+        (has_number, has_sign) = (false, false)
+      }
+    }
+  }
+
+  false
 }
 
 fn has_decimal_comma(text: Str) -> Bool {
