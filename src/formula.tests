@@ -204,3 +204,10 @@ test "a group keeps its count, however it and its charge are typed" {
     }
   }
 }
+
+test "a Roman numeral adds no iodine or vanadium" {
+  expect read_as("Fe (II)O") == "[Fe O]" and read_as("As (V)2O5") == "[As2 O5]"
+  expect read_as("FeIIO") == `expected an oxidation state written as Fe(II) at "IIO"`
+  expect read_as("Fe(II,III)3O4") == `expected an oxidation state written as Fe(II) at "II,III)3O4"`
+  expect read_as("VIr3") == "[V Ir3]" and read_as("Pb5(VO4)3I") == "[Pb5 [V O4] I]"
+}
