@@ -211,3 +211,19 @@ test "a Roman numeral adds no iodine or vanadium" {
   expect read_as("Fe(II,III)3O4") == `expected an oxidation state written as Fe(II) at "II,III)3O4"`
   expect read_as("VIr3") == "[V Ir3]" and read_as("Pb5(VO4)3I") == "[Pb5 [V O4] I]"
 }
+
+test "an oxidation state is never misread, however it's set off" (rest: Compound) {
+  meant = "Mn{written(rest)}"
+  for state in ["I", "II", "III", "IV", "V", "VI", "VII", "VIII"] {
+    for space in ["", " "] {
+      expect read_as("Mn{space}({state}){written(rest)}") == read_as(meant)
+    }
+
+    // Outside round brackets, a lone I or V is the element.
+    if state.size == 1 { continue }
+    for spelling in [state, " {state} ", "[{state}]", "^{state}^", "( {state} )", "(I,{state})"] {
+      expect not is_misread("Mn{spelling}{written(rest)}", meant)
+      expect not is_misread("{spelling}{meant}", meant)
+    }
+  }
+}
