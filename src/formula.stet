@@ -25,7 +25,10 @@ const in_amount = ascii_set("0123456789./+-nxyz")
 const dots = ascii_set("*.")
 const before_water = ascii_set("0123456789/+-nxyz([\{ ")
 const water_spellings: List<Text> = ["H2O", "(H2O)", "[H2O]", "\{H2O}"]
-const oxidation_states: List<Text> = ["(I)", "(II)", "(III)", "(IV)", "(V)", "(VI)", "(VII)"]
+
+const oxidation_states: List<Text> = [
+  "(I)", "(II)", "(III)", "(IV)", "(V)", "(VI)", "(VII)", "(VIII)",
+]
 
 pub fn parse(text: Str) -> Formula {
   if has_raised_count(text) {
@@ -128,6 +131,10 @@ fn parse_part(edit input: Scanner) -> Formula? {
   }
 
   if input.peek_byte() is not some('A'..='Z') { return none }
+  if input.rest.bytes is ['I' | 'V', 'I' | 'V', ..] and input.rest.get(2) is not some('a'..='w') {
+    fail unexpected(input, "expected an oxidation state written as Fe(II)")
+  }
+
   for size in [3, 2, 1] {
     symbol = input.rest.first_bytes(size)
     element = elements.from_symbol(symbol) else continue
@@ -188,7 +195,12 @@ fn starts_part(input: Scanner) -> Bool { input.peek() is some('A'..='Z' | '(' | 
 
 // Skips a charge, such as `2+`, `-`, `^3+^` or `(III)`.
 fn skip_charge(edit input: Scanner) {
-  if oxidation_states.any(state => input.eat(state)) { return }
+  var spaced = input
+  spaced.skip_while(spaces)
+  if oxidation_states.any(state => spaced.eat(state)) {
+    input = spaced
+    return
+  }
 
   var ahead = input
   has_caret = ahead.eat("^")
