@@ -227,3 +227,7 @@ test "an oxidation state is never misread, however it's set off" (rest: Compound
     }
   }
 }
+
+test "a period between a lowered and a full-size digit is a dot" {
+  expect read_as("CuSO₄.3Cu(OH)₂") == "[[Cu S O4] [Cu [O H]]]"
+}
