@@ -179,9 +179,13 @@ test "a count isn't thrown away as a charge" {
   expect read_as("Fe⁺³(O2-,F1-)") == "[Fe (O|F)]" and read_as("Fe²+O") == "[Fe O]"
 }
 
-fn raised(text: Str) -> Text {
+fn raised(text: Str) -> Text { typeset(text, "⁰¹²³⁴⁵⁶⁷⁸⁹⁺⁻") }
+
+fn lowered(text: Str) -> Text { typeset(text, "₀₁₂₃₄₅₆₇₈₉₊₋") }
+
+fn typeset(text: Str, typeface: Str) -> Text {
   var spelling: Text = text
-  for at, char in "⁰¹²³⁴⁵⁶⁷⁸⁹⁺⁻".char_list() {
+  for at, char in typeface.char_list() {
     spelling = spelling.replace("0123456789+-"[at..at + 1], "{char}")
   }
 
@@ -230,4 +234,14 @@ test "an oxidation state is never misread, however it's set off" (rest: Compound
 
 test "a period between a lowered and a full-size digit is a dot" {
   expect read_as("CuSO₄.3Cu(OH)₂") == "[[Cu S O4] [Cu [O H]]]"
+}
+
+test "lowered counts tell a dot from a decimal point" (left: Compound, right: Compound) {
+  (first, second) = (lowered(written(left)), lowered(written(right)))
+  for amount in ["", "3", "12", "0.5", "0-2", "x"] {
+    expect read_as("{first}.{amount}{second}") == outline(parse("{first}·{amount}{second}"))
+  }
+
+  meant = "{written(left)}O3.5{written(right)}"
+  expect read_as(lowered(meant)) == outline(parse(meant))
 }
