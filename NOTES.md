@@ -34,7 +34,8 @@
   makes its part optional. `n` and `1-x` are taken to be above zero.
 - `Fe2+x`, `Al1+0.5x` and `Na3-(x+y)` are amounts. A plus before a bracket, as in `Fe3+(1-x)`, is a
   charge.
-- A period before an amount of `H2O` is a hydrate's dot, unless it follows a lone 0.
+- A period before an amount of `H2O` is a hydrate's dot, unless it follows a lone 0. A period
+  between a lowered digit and a full-size one is a dot too.
 - A comma between two digits is a mistake, so a choice is written `(CO3, 2Cl)`. Only single
   elements, as in `Au,Ag`, are interchangeable without brackets.
 - A dash before another part, as in `Mg2SiO4-Fe2SiO4`, is a mistake, and so is a sign in place of

@@ -64,9 +64,12 @@ pub fn parse(text: Str) -> Formula {
 // Gives each typeset sign its keyboard form. Superscripts are charges, which nothing here uses.
 fn plain_spelling(text: Str) -> Text {
   var plain = ""
-  for char in text.chars {
+  chars = text.char_list()
+  for at, char in chars {
     match char {
       '₀'..='₉' => plain.add_int(Int(char) - Int('₀'))
+      // A decimal's digits would be lowered on both sides, unlike those of `CuSO₄.3Cu(OH)₂`.
+      '.' if at > 0 and chars[at - 1..] is ['₀'..='₉', '.', '0'..='9', ..] => plain.add("*")
       '⁰' | '¹' | '²' | '³' | '⁴'..='⁻' | '_' | 'Σ' => {}
       '·' | '•' | '∙' | '⋅' => plain.add("*")
       '–' | '−' | '₋' => plain.add("-")
