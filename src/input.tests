@@ -40,3 +40,14 @@ test "a cell may still have several lines, or a quoted ditto mark" {
   notes = each("one, two,\nthree, four", "\nsee the label\n", `""`, ", ,")
   expect read_sheet("a,b,c\n1,x,\"{notes}\"\n2,y,", ["a"]).map(row => row.cells) == [["1"], ["2"]]
 }
+
+test "a ditto mark that pairs with any other quote is refused" {
+  rows =
+    each("1,x,\" \n2,y,\"", "1,x,\"\n2,y,3\"", "1,\"; x,z\n2,\",z", "1,x,\"p, q\n2,y,z\n3,y,\"")
+  expect read_sheet("a,b,c\n{rows}", ["a"]) fails Mistakes { list: [Mistake { line: 2, .. }] }
+}
+
+test "a cell that begins and ends with a line break isn't a ditto mark" {
+  expect read_sheet("a,b,c\n1,x,\"\nCornwall, England, Europe\n\"", ["c"])
+    == [Row { line: 2, cells: ["Cornwall, England, Europe"] }]
+}
