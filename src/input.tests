@@ -51,3 +51,31 @@ test "a cell that begins and ends with a line break isn't a ditto mark" {
   expect read_sheet("a,b,c\n1,x,\"\nCornwall, England, Europe\n\"", ["c"])
     == [Row { line: 2, cells: ["Cornwall, England, Europe"] }]
 }
+
+type Few = Int where 0 <= it <= 3
+
+test "no row is lost to a ditto mark, in any column" (before: Few, after: Few, between: Few) {
+  separator = each(",", ";", "\t")
+  if before + after == 0 { return }  // Each of the curator's sheets has several columns.
+
+  header = List.filled_by(before + after + 1, at => "c{at}").join(separator) + "\n"
+  left = "x{separator}".repeat(before)
+  right = "{separator}x".repeat(after) + "\n"
+  others = "{left}x{right}".repeat(between)
+  for ditto in [`"`, `" `, ` "`] {
+    for other in [`"`, `" `, ` "`, `3"`, `"Peru`, `" and gold`] {
+      for (upper, lower) in [(ditto, other), (other, ditto)] {
+        for ending in ["\n", "\r\n"] {
+          text = "{header}{left}{upper}{right}{others}{left}{lower}{right}".replace("\n", ending)
+          loses_rows = (read_sheet(text, ["c0"]).size != between + 2) catch _ { false }
+          expect not loses_rows
+        }
+      }
+    }
+  }
+
+  // The same sheet is read in full if the quotes are around one cell's lines.
+  for cell in ["one\ntwo", "\none, two, three\n", "one,\ntwo"] {
+    expect read_sheet("{header}{left}\"{cell}\"{right}{others}", ["c0"]).size == between + 1
+  }
+}
