@@ -27,7 +27,7 @@
 - A name on a label is looked up whole. `Calcite?` and `Quartz var. Amethyst` are unresolved unless
   they're in the reference list. Accents count.
 - Catalog numbers are compared exactly, apart from spacing. A row with no number is a mistake.
-- Two bare ditto marks (`"`) in one column of a CSV file are a mistake, since they'd hide a row.
+- A bare ditto mark (`"`) in a CSV file is a mistake, since with another quote it would hide rows.
 - In `refers to`, a species' name means that species, even if it's also an old name of another.
 - A formula on a row that isn't a species is ignored. A species' unreadable formula is a mistake.
 - An amount may be zero if its first term has `x`, `y` or `z`, or if it's a range from or to 0. That

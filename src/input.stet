@@ -53,7 +53,7 @@ fn read_rows(text: Str, columns: [Str]) -> List<Row> {
   var rows = List<Row>()
   while reader.next() {
     if reader.row.all(cell => unicode.trim(cell).is_empty()) { continue }
-    if reader.row.any(cell => has_swallowed_row(cell, separator, reader.row.size)) {
+    if has_swallowed_row(reader.row, separator) {
       problem = "a lone quote, such as a ditto mark, joins this row to the next"
       mistakes.push(Mistake { line: reader.line, problem })
     }
@@ -65,12 +65,22 @@ fn read_rows(text: Str, columns: [Str]) -> List<Row> {
   rows
 }
 
-// Two ditto marks in one column are valid CSV, for one quoted cell that holds all that's between
-// them. That cell has a whole row's separators, and begins and ends at the edge of a cell.
-fn has_swallowed_row(cell: Str, separator: Ascii, row_size: Int) -> Bool {
-  cell.has('\n')
-    and cell.bytes.count(byte => byte == separator) >= row_size - 1
-    and [cell[0], cell[cell.size - 1]].all(byte => byte == separator or byte is '\r' | '\n')
+// A ditto mark and another quote in its column are valid CSV, for one quoted cell that holds all
+// that's between them. That cell begins with the tail of one row, and ends with the head of
+// another.
+fn has_swallowed_row(row: [Text], separator: Ascii) -> Bool {
+  for column, cell in row {
+    (_, some(last_line)) = cell.cut_last('\n') else continue
+    tail = cell.cut('\n').0.split(separator).list()
+    head = last_line.split(separator).list()
+    lone_quotes = [tail[0], head[head.size - 1]].count(beside => unicode.trim(beside).is_empty())
+    if lone_quotes > 0 and tail.size >= row.size - column and head.size > column { return true }
+
+    // Two lone quotes are sign enough, even if one of their rows is short.
+    if lone_quotes == 2 and (tail.size > 1 or head.size > 1) { return true }
+  }
+
+  false
 }
 
 // Returns each line that isn't blank or a comment, with its number.

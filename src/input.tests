@@ -79,3 +79,6 @@ test "no row is lost to a ditto mark, in any column" (before: Few, after: Few, b
     expect read_sheet("{header}{left}\"{cell}\"{right}{others}", ["c0"]).size == between + 1
   }
 }
+
+// The second ditto mark's row is short.
+expect read_sheet("a,b,c\n1,x,\"\n2,y,z\n3,\"", ["a"]) fails Mistakes { .. }
