@@ -245,3 +245,8 @@ test "lowered counts tell a dot from a decimal point" (left: Compound, right: Co
   meant = "{written(left)}O3.5{written(right)}"
   expect read_as(lowered(meant)) == outline(parse(meant))
 }
+
+test "iodine in brackets after a group isn't dropped as an oxidation state" {
+  expect read_as(each("Pb5(PO4)3(I)", "Pb5 (PO4)3 (I)"))
+    == "(I) or (V) after a group is unclear: write the element without brackets"
+}
