@@ -250,3 +250,11 @@ test "iodine in brackets after a group isn't dropped as an oxidation state" {
   expect read_as(each("Pb5(PO4)3(I)", "Pb5 (PO4)3 (I)"))
     == "(I) or (V) after a group is unclear: write the element without brackets"
 }
+
+test "no element is lost by bracketing it after a group" {
+  group = each("(PO4)", "(PO4)3", "(PO4)3 ", "(PO4,AsO4)3", "(F,OH)")
+  for element in 0..elements.count {
+    symbol = elements.symbol(element)
+    expect not is_misread("Pb5{group}({symbol})", "Pb5{group}{symbol}")
+  }
+}
