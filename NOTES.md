@@ -43,7 +43,8 @@
 - After H, O or F, a digit before a sign is a count, as in `NO3-`, except in `O2-`. Two digits there,
   as in `CO32-`, are a mistake, and so is a raised number with no sign, as in `SiO²`.
 - A Roman numeral is an oxidation state only by itself in round brackets, after a part. Elsewhere a
-  lone `I` or `V` is the element, and a longer one, as in `FeII`, is a mistake.
+  lone `I` or `V` is the element, and a longer one, as in `FeII`, is a mistake. So is `(I)` or `(V)`
+  after a group, as in `(PO4)3(I)`.
 - The H and O of water count as elements of the species, in the tables and in the rules.
 - A group in a rule matches atoms that are written side by side with those counts, so `SO4` isn't
   found in `S2O8`. A vacancy, or a bracket around several atoms, keeps its neighbors apart.

@@ -160,6 +160,12 @@ fn parse_suffix(edit input: Scanner, part: Formula) -> Amount {
   skip_charge(edit input)
 
   suffix = input.text_since(start.offset())
+  if has_group(part) and (suffix.contains("(I)") or suffix.contains("(V)")) {
+    fail Unreadable {
+      reason: "(I) or (V) after a group is unclear: write the element without brackets",
+    }
+  }
+
   if suffix.has('^') or suffix.ends_with(")") { return amount }
 
   // A bare sign may be there to join two compounds, as in `CaSO4+2H2O` and `Au-Ag`.
@@ -192,6 +198,10 @@ fn count_before_sign(part: Formula, rest: Str) -> Str? {
     "O" if not rest.starts_with("2-") => number
     else => none
   }
+}
+
+fn has_group(part: Formula) -> Bool {
+  part is :chain(_) or (part is :choice(options) and options.any(option => has_group(option)))
 }
 
 fn starts_part(input: Scanner) -> Bool { input.peek() is some('A'..='Z' | '(' | '[' | '{' | '□') }
