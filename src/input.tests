@@ -82,3 +82,9 @@ test "no row is lost to a ditto mark, in any column" (before: Few, after: Few, b
 
 // The second ditto mark's row is short.
 expect read_sheet("a,b,c\n1,x,\"\n2,y,z\n3,\"", ["a"]) fails Mistakes { .. }
+
+test "a column that isn't used doesn't get a sheet refused" {
+  text =
+    each("a;b;size (l, w, h, cm)\n1;2;3", "\"old\nnumber\";a;b\n0;1;2", "a,b,Notes,notes\n1,2,,")
+  expect read_sheet(text, ["a", "b"]).map(row => row.cells) == [["1", "2"]]
+}
