@@ -88,3 +88,30 @@ test "a column that isn't used doesn't get a sheet refused" {
     each("a;b;size (l, w, h, cm)\n1;2;3", "\"old\nnumber\";a;b\n0;1;2", "a,b,Notes,notes\n1,2,,")
   expect read_sheet(text, ["a", "b"]).map(row => row.cells) == [["1", "2"]]
 }
+
+table Title  | text: Str {
+  blank      | ""
+  plain      | "Notes"
+  commas     | "size (l, w, h, d, cm)"
+  semicolons | "donor; date; price; dealer; lot"
+  two_lines  | "old\nnumber"
+}
+
+type Titles = List<Title> where it.size <= 3
+
+test "other columns and blank lines change nothing" (before: Titles, after: Titles) {
+  titles = before.map(title => title.text) + ["a", "b"] + after.map(title => title.text)
+  for separator in [",", ";", "\t"] {
+    header = titles.map(title => {
+      if title.contains(separator) or title.has('\n') { "\"{title}\"" } else { "{title}" }
+    })
+
+    row = titles.map(title => if title is "a" | "b" { "{title}1" } else { "x" })
+    for start in ["", "\u{feff}"] {
+      for gap in ["", "\n", "  \n"] {
+        text = "{start}{gap}{header.join(separator)}\n{gap}{row.join(separator)}\n{gap}"
+        expect read_sheet(text, ["a", "b"]).map(each => each.cells) == [["a1", "b1"]]
+      }
+    }
+  }
+}
