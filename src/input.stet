@@ -33,36 +33,64 @@ pub fn read_sheet(text: Str, columns: [Str]) -> List<Row> {
   }
 }
 
+const separators: List<csv.Separator> = [',', ';', '\t', '|']
+
 fn read_rows(text: Str, columns: [Str]) -> List<Row> {
-  // Only the header is a safe guide, since the cells have commas and semicolons of their own.
-  header = text.trim_start().cut('\n').0
-  separator = csv.guess_separator(header)
-  var reader = csv.named_reader(text, separator)
-  reader.rename_columns(name => name_key(name))
+  // Cells and titles have commas and semicolons of their own, so only these names are a safe guide.
+  separator =
+    separators.min_by(each => count_missing(text, each, columns)) else panic("there are separators")
+  var reader = csv.reader(text, separator)
+  names = read_header(edit reader)
+  positions = find_columns(names, columns, reader.line)
 
-  var positions = List<Int>(), mistakes = List<Mistake>()
-  for column in columns {
-    match reader.names.find_where(name => name == column) {
-      some(position) => positions.push(position)
-      none => mistakes.push(Mistake { line: 1, problem: "there's no column named \"{column}\"" })
-    }
-  }
-
-  refuse_any(mistakes)
-
-  var rows = List<Row>()
-  while reader.next() {
-    if reader.row.all(cell => unicode.trim(cell).is_empty()) { continue }
-    if has_swallowed_row(reader.row, separator) {
+  var rows = List<Row>(), mistakes = List<Mistake>()
+  while next_filled_row(edit reader) {
+    line = reader.line
+    if reader.row.size != names.size {
+      mistakes.push(Mistake { line, problem: "{csv.ErrorKind.wrong_cell_count.message()}" })
+    } else if has_swallowed_row(reader.row, separator) {
       problem = "a lone quote, such as a ditto mark, joins this row to the next"
-      mistakes.push(Mistake { line: reader.line, problem })
+      mistakes.push(Mistake { line, problem })
+    } else {
+      rows.push(Row { line, cells: positions.map(at => tidy(reader.row[at])) })
     }
-
-    rows.push(Row { line: reader.line, cells: positions.map(at => tidy(reader.row[at])) })
   }
 
   refuse_any(mistakes)
   rows
+}
+
+// How many of the columns the header lacks, if it's split at this separator.
+fn count_missing(text: Str, separator: csv.Separator, columns: [Str]) -> Int {
+  var reader = csv.reader(text, separator)
+  names = read_header(edit reader) catch csv.ParseError(_) { return columns.size }
+  columns.count(column => not names.any(name => name == column))
+}
+
+fn read_header(edit reader: csv.Reader) -> List<Text> {
+  if next_filled_row(edit reader) { reader.row.map(name => name_key(name)) } else { [] }
+}
+
+fn next_filled_row(edit reader: csv.Reader) -> Bool {
+  while reader.next() {
+    if reader.row.any(cell => not unicode.trim(cell).is_empty()) { return true }
+  }
+
+  false
+}
+
+fn find_columns(names: [Text], columns: [Str], line: Int) -> List<Int> {
+  var positions = List<Int>(), mistakes = List<Mistake>()
+  for column in columns {
+    match List.filled_by(names.size, at => at).filter(at => names[at] == column) {
+      [position] => positions.push(position)
+      [] => mistakes.push(Mistake { line, problem: "there's no column named \"{column}\"" })
+      else => mistakes.push(Mistake { line, problem: "several columns are named \"{column}\"" })
+    }
+  }
+
+  refuse_any(mistakes)
+  positions
 }
 
 // A ditto mark and another quote in its column are valid CSV, for one quoted cell that holds all

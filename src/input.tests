@@ -115,3 +115,15 @@ test "other columns and blank lines change nothing" (before: Titles, after: Titl
     }
   }
 }
+
+test "a column that's used can't be there twice" {
+  expect read_sheet("\na,b,A\n1,2,3", ["a", "b"]) fails Mistakes {
+    list: [Mistake { line: 2, problem: `several columns are named "a"` }],
+  }
+}
+
+test "every row that's too short or too long is refused" {
+  expect read_sheet("a,b\n1\n2,x\n3,x,y", ["a"]) fails Mistakes {
+    list: [Mistake { line: 2, .. }, Mistake { line: 4, .. }],
+  }
+}
