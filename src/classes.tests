@@ -117,3 +117,7 @@ test "the first of the written rules that fits gives the class" (lines: List<Lin
       == if first is some(line) { "Class {line.class}" } else { "(no class)" }
   }
 }
+
+test "rules whose lines end in CR aren't all one comment" {
+  expect Classes.read("# Mine\rOxides: has O\r", reference_with("Au")).names.has("Oxides")
+}
