@@ -127,3 +127,16 @@ test "every row that's too short or too long is refused" {
     list: [Mistake { line: 2, .. }, Mistake { line: 4, .. }],
   }
 }
+
+table Line | text: Str {
+  blank    | " "
+  comment  | "# note"
+  content  | "  Cornwall"
+}
+
+test "each line is found, with its number, whatever ends the lines" (lines: List<Line>) {
+  ending = each("\n", "\r\n", "\r")
+  text = lines.map(line => line.text + ending).join("")
+  numbers = List.filled_by(lines.size, at => at + 1).filter(number => lines[number - 1] is :content)
+  expect content_lines(text) == numbers.map(number => (number, Line.content.text))
+}
