@@ -111,10 +111,10 @@ fn has_swallowed_row(row: [Text], separator: Ascii) -> Bool {
   false
 }
 
-// Returns each line that isn't blank or a comment, with its number.
+// Returns each line that isn't blank or a comment, with its number. A lone CR ends a line too.
 pub fn content_lines(text: Str) -> List<(Int, Str)> {
   var lines = List<(Int, Str)>()
-  for index, line in text.trim_prefix("\u{feff}").lines() {
+  for index, line in text.lines().flat_map(each => each.split('\r').list()) {
     content = unicode.trim(line)
     if not content.is_empty() and not content.starts_with("#") { lines.push((index + 1, line)) }
   }
