@@ -121,3 +121,7 @@ test "the first of the written rules that fits gives the class" (lines: List<Lin
 test "rules whose lines end in CR aren't all one comment" {
   expect Classes.read("# Mine\rOxides: has O\r", reference_with("Au")).names.has("Oxides")
 }
+
+test "a species with no formula can be named below otherwise" {
+  expect mistakes_in("Others: otherwise\nOxides: species Limonite") == ""
+}
