@@ -125,3 +125,25 @@ test "rules whose lines end in CR aren't all one comment" {
 test "a species with no formula can be named below otherwise" {
   expect mistakes_in("Others: otherwise\nOxides: species Limonite") == ""
 }
+
+// Limonite is the only species with no formula.
+table Wording | text: Str {
+  chemical    | "has O"
+  otherwise   | "otherwise"
+  quartz      | "species Quartz"
+  limonite    | "species Limonite"
+  both        | "species Quartz; Limonite"
+}
+
+test "a rule is refused just if an otherwise takes all that it could fit" (
+  wordings: List<Wording>,
+) {
+  var refused = List<Text>()
+  for at, wording in wordings {
+    if wordings[..at].has(:otherwise) and wording is not :limonite | :both {
+      refused.push("{at + 1}: no species gets past the \"otherwise\" above this rule")
+    }
+  }
+
+  expect mistakes_in(wordings.map(each => "A: {each.text}\n").join("")) == refused.join(" | ")
+}
