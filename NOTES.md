@@ -48,6 +48,7 @@
 - The H and O of water count as elements of the species, in the tables and in the rules.
 - A group in a rule matches atoms that are written side by side with those counts, so `SO4` isn't
   found in `S2O8`. A vacancy, or a bracket around several atoms, keeps its neighbors apart.
+- A rule below `otherwise` is a mistake, unless it names a species that has no formula.
 - A locality is matched from its largest part inward, and the specimen counts at the last part that
   matched. If the largest part is unknown, the specimen has no place.
 - If a name belongs to a place and to one inside it, as New York does, it means the outer one.

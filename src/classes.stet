@@ -41,15 +41,21 @@ fn Classes.add_rule(edit self, line: Str, reference: Reference) {
     fail BadRule { problem: "expected the name of a class" }
   }
 
-  if @rules.last()?.condition is some(:otherwise) {
+  words = rest else fail BadRule { problem: "expected a class, a colon and a condition" }
+  condition = read_condition(input.tidy(words), reference)
+  if @rules.any(rule => rule.condition is :otherwise) and needs_formula(condition, reference) {
     fail BadRule { problem: "no species gets past the \"otherwise\" above this rule" }
   }
 
-  words = rest else fail BadRule { problem: "expected a class, a colon and a condition" }
-  condition = read_condition(input.tidy(words), reference)
   class = @names.find_where(known => name_key(known) == name_key(name)) else @names.size
   if class == @names.size { @names.push(name) }
   @rules.push(Rule { class, condition })
+}
+
+// Whether every species that the condition could fit has a formula.
+fn needs_formula(condition: Condition, reference: Reference) -> Bool {
+  :species(names) = condition else return true
+  not reference.species.any(species => species.chemistry is none and names.has(species.name))
 }
 
 fn read_condition(text: Str, reference: Reference) -> Condition {
