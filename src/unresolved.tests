@@ -29,3 +29,8 @@ test "blank cells and shared numbers are listed" {
 test "a catalog's control characters never reach the terminal" {
   expect not names(collection_of("\u{1b}[1,\u{1b}[2J,"), 9).has('\u{1b}')
 }
+
+test "one long locality doesn't widen every row" {
+  collection = collection_of("1,,{"long story ".repeat(900)}\n2,,Mars")
+  expect localities(collection, 9).lines().all(line => line.size < 160)
+}
