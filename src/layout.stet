@@ -121,3 +121,16 @@ test "a long last cell goes on below" {
   expect table_of([words("A"), words("B")], [["1", "{word} {word}"]])
     == "A  B\n1  {word}\n   {word}\n"
 }
+
+test "a long cell in any column keeps its text, and pads no other row much" (words_in_cell: u8) {
+  word = each("é", "ore ", "石", "{"w".repeat(80)} ")
+  for column in 0..3 {
+    var row: List<Text> = ["", "", ""]
+    row[column] = word.repeat(words_in_cell)
+    lines = table_of([words("A"), words("B"), words("C")], [["1", "2", "3"], row])
+      .lines()
+      .map(line => "{line}")
+    expect lines[1].size < 100
+    expect lines[2..].join("").replace(" ", "") == row[column].replace(" ", "")
+  }
+}
