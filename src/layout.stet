@@ -3,7 +3,7 @@ import unicode { Align }
 import unicode/wrapping
 
 const page_width = 120
-const last_column_width = 72.0
+const cell_width = 72
 const bar_width = 20
 
 pub data Column { title: Text, align: Align }
@@ -23,16 +23,39 @@ pub fn table_of(columns: [Column], rows: [List<Text>]) -> Text {
   )
 }
 
-// A row's last cell may be a long list, which goes on in the rows below.
+// A long cell goes on in the rows below. The last column isn't padded, so only there can a long
+// word, such as a formula, stay whole without widening every other row.
 fn wrapped(row: [Text]) -> List<List<Text>> {
-  before = row[..row.size - 1]
-  lines = wrapping.at_spaces(
-    row[row.size - 1],
-    last_column_width,
-    word => F64(unicode.display_width(word)),
-  )
-  if lines.size <= 1 { return [copy row] }
-  [before + [lines[0]]] + lines[1..].map(line => before.map(_ => "") + [line])
+  if row.all(cell => fits(cell)) { return [copy row] }
+
+  last = row.size - 1
+  cells = row[..last].map(cell => wrap_at_spaces(cell).flat_map(line => cut_to_fit(line)))
+    + [wrap_at_spaces(row[last])]
+  height = cells.map(lines => lines.size).max() else panic("a row has a cell")
+  List.filled_by(height, at => cells.map(lines => lines.get(at) else ""))
+}
+
+fn fits(cell: Str) -> Bool { unicode.display_width(cell) <= cell_width }
+
+fn wrap_at_spaces(cell: Str) -> List<Text> {
+  if fits(cell) { return [cell] }  // This keeps a region's indent.
+  wrapping.at_spaces(cell, F64(cell_width), word => F64(unicode.display_width(word)))
+}
+
+fn cut_to_fit(line: Str) -> List<Text> {
+  var pieces: List<Text> = [""], room = cell_width
+  for char in line.chars {
+    width = unicode.display_width("{char}")
+    if width > room {
+      pieces.push("")
+      room = cell_width
+    }
+
+    pieces[pieces.size - 1].push_char(char)
+    room -= width
+  }
+
+  pieces
 }
 
 // Joins the first few of the items, and shows that there are more.
