@@ -19,8 +19,8 @@ const rules = "Sulfides: has S\nOxides: has O"
 const outline = "Europe\n  England\n    Cornwall\n  Spain\nAmerica\n  Peru\n  Chile"
 
 // A collection with these rows in its catalog, and the small lists above.
-pub fn collection_of(rows: Str, hierarchy: Str = outline) -> Collection {
-  reference = Reference.read(species)
+pub fn collection_of(rows: Str, hierarchy: Str = outline, more_species: Str = "") -> Collection {
+  reference = Reference.read("{species}\n{more_species}")
   places = Places.read(hierarchy)
   specimens = catalog.read("number,minerals,locality\n{rows}", reference, places)
   Collection.new(reference, Classes.read(rules, reference), places, specimens)

@@ -30,3 +30,14 @@ test "a sole example shows only the first of its localities" {
   expect rows_of(sole_examples(collection_of("1,Gold,Peru\n1,Gold,Chile\n1,Gold,Spain")))
     == ["Gold 1 Peru (and 2 more)"]
 }
+
+test "tied repeats are in the order of the alphabet, whatever their accents and case" {
+  names = "Quartz; baryte; Åkermanite"
+  collection = collection_of(
+    "1,{names},Peru\n2,{names},Peru",
+    more_species: "baryte,species,,\nÅkermanite,species,,",
+  )
+  for section in [most_repeated(collection, 9), repeats_from_one_place(collection, 9)] {
+    expect rows_of(section).map(row => "{row.cut(' ').0}") == ["Åkermanite", "baryte", "Quartz"]
+  }
+}
