@@ -1,5 +1,6 @@
 // The report's sections on where the collection is rich, where it repeats itself, and where it
 // rests on one specimen. A tie in a ranking is in the order of the alphabet or the outline.
+import text_search
 import ./catalog { Specimen }
 import ./collection { Collection }
 import ./layout { count, numbers, words }
@@ -50,7 +51,14 @@ pub fn repeats_from_one_place(collection: Collection, top: Int) -> Text {
   finds = finds_in(collection)
   ranked = finds.keys()
     .filter(find => finds.of(find) > 1)
-    .sorted_by(((place, id)) => (-finds.of((place, id)), collection.species_name(id), place))
+    .sorted_by(
+      ((place, id)) => (
+        -finds.of((place, id)),
+        text_search.fold(collection.species_name(id)),
+        id,
+        place,
+      )
+    )
   columns = [words("Species"), numbers("Specimens"), words("Place")]
   layout.section("Repeats from one place", layout.ranking(columns, ranked, top, ((place, id)) => [
     collection.species_name(id),
