@@ -168,18 +168,7 @@ fn parse_suffix(edit input: Scanner, part: Formula) -> Amount {
 
   if suffix.has('^') or suffix.ends_with(")") { return amount }
 
-  // A bare sign may be there to join two compounds, as in `CaSO4+2H2O` and `Au-Ag`.
-  input.skip_while(spaces)
-  var ahead = copy input
-  ahead.skip_while(decimal_digits)
-  if suffix.find_in(signs) is not none and ahead.rest.starts_with("H2O") {
-    fail unexpected(ahead, "expected a dot, and not a sign, before the water")
-  }
-
-  if suffix.ends_with("-") and not suffix.ends_with("--") and starts_part(input) {
-    fail unexpected(start, "expected a series written as (Mg,Fe), or a charge as ^2-^,")
-  }
-
+  refuse_joining_sign(start, suffix)
   if count is some(number) and number.size > 1 and amount.count is not none {
     fail unexpected(start, "expected a count and a charge written as O3^2-^")
   }
@@ -187,8 +176,23 @@ fn parse_suffix(edit input: Scanner, part: Formula) -> Amount {
   amount
 }
 
-// H, O and F have just one charge each, so any other number before a sign, as in `NO3-`, counts
-// them.
+// A bare sign may be there to join two compounds, as in `CaSO4+2H2O` and `Au-Ag`.
+fn refuse_joining_sign(start: Scanner, suffix: Str) {
+  if suffix.find_in(signs) is none { return }
+
+  var after = scan.new(start.rest[suffix.size..])
+  after.skip_while(spaces)
+  if suffix.ends_with("-") and not suffix.ends_with("--") and starts_part(after) {
+    fail unexpected(start, "expected a series written as (Mg,Fe), or a charge as ^2-^,")
+  }
+
+  after.skip_while(decimal_digits)
+  if after.rest.starts_with("H2O") {
+    fail unexpected(after, "expected a dot, and not a sign, before the water")
+  }
+}
+
+// H, O and F have one charge each, so any other number before a sign, as in `NO3-`, is a count.
 fn count_before_sign(part: Formula, rest: Str) -> Str? {
   :atom(element, _) = part else return none
   number = rest[..rest.skip(0, digits)]
