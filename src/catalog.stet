@@ -105,6 +105,9 @@ fn species_named(names: [Text], reference: Reference) -> List<SpeciesId> {
     result.has(id) == names.any(name => reference.resolve(name) == :species(id))
   }
 
+  // Two names for one species don't make it a specimen with several.
+  claim every at, id in result { not result[..at].has(id) }
+
   var species = List<SpeciesId>()
   for name in names {
     if reference.resolve(name) is :species(id) { species.push_unique(id) }
@@ -114,6 +117,17 @@ fn species_named(names: [Text], reference: Reference) -> List<SpeciesId> {
 }
 
 fn Record.origin(self, places: Places) -> Origin {
+  // None of its localities is overlooked: a place agrees with each one that isn't blank.
+  claim every place: PlaceId, locality: Text {
+    if result == :place(place) and @localities.has(locality) {
+      match places.locate(locality) {
+        :at(outer) | :within(outer) => lies_in(places.all, place, outer)
+        :ambiguous(_) | :unknown => false
+        :unrecorded => true
+      }
+    }
+  }
+
   origin_of(@localities.map(each => places.locate(each)), places)
 }
 

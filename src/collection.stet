@@ -24,7 +24,8 @@ pub fn Collection.new(
   take places: Places,
   take specimens: List<Specimen>,
 ) -> Collection {
-  claim result.specimens.size == (old specimens).size
+  // What's counted is the catalog's own specimens, unchanged.
+  claim identical(result.specimens, old specimens)
 
   // Each species has one class, which is the one that the rules give it.
   claim result.class_of.size == result.reference.species.size
