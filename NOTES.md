@@ -12,6 +12,21 @@
   row for each mineral. The report lists those numbers, in case one was given out twice.
 - **Is a period before water a dot or a decimal point?** `SiO2.0-2H2O` and `Na1.0-2H2O` look alike.
   Both are read as hydrates with optional water. A curator who means 1.0 to 2 writes `Na(1.0-2)H2O`.
+  So `Mg2.00(H2O)6` is refused until it's written `Mg(2.00)(H2O)6`.
+- **And a period before another compound?** `CuSO4.3Cu(OH)2` looks like `O3.5F0.5`, so it's read as
+  4.3 oxygens, and `has SO4` misses it. `·` or `*` is read rightly. The alternative is to refuse every
+  unbracketed decimal amount of oxygen.
+- **Is `Fe3+x` a charge and x, or 3+x?** It's read as 3+x, like `Fe1+xS`, so iron is required. A
+  curator who means the charge writes `Fe³⁺x` or `Fe3+(x)`. Likewise `(Mg+Fe)` is read as a charge and
+  requires both, `NO2-` as having one oxygen, and `CaSO4-2(H2O)` as a range. Each could be refused
+  instead, along with the valid formulas that look the same.
+- **Can `1-x` be zero?** Here it can't, so pyrrhotite's `Fe1-xS` requires iron. But then
+  `(Mg1-xFex)O` requires magnesium, which is wrong if x reaches 1.
+- **Should an unlikely formula be refused?** A slip that's still a formula is read as it's written:
+  `Al203` is 203 aluminiums, `CaCo3` has cobalt, and `CnH2n` has copernicium.
+- **May a CSV cell have several lines?** Here it may. So a quote that opens a cell and is never
+  closed, with an inch mark such as `3"` lower in its column, hides the rows between them. Only
+  refusing such cells would rule that out.
 
 ## Rules that must always hold
 1. A specimen counts once in every total of specimens, however many minerals or rows it has.
