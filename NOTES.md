@@ -1,56 +1,68 @@
 # Notes
 
 ## Open questions
-- **Is the first of several interchangeable elements required?** Mineralogists often write the
-  dominant one first, as in `(Zn,Fe)S`. The spec only calls them interchangeable, so both are
-  optional here. A curator who wants zinc to be required writes `ZnS`.
-- **What if a current species' name is also listed as an old name of another species?** Then a label
-  can mean either, so the name is ambiguous and stays unresolved.
-- **What is a gap?** The spec doesn't say. Here it's measured against the curator's own lists: the
-  species, elements and places that she lists and doesn't hold, and the classes that a region lacks.
-- **Are rows with the same catalog number one specimen?** Here they are, since many catalogs have a
-  row for each mineral. The report lists those numbers, in case one was given out twice.
-- **Is a period before water a dot or a decimal point?** `SiO2.0-2H2O` and `Na1.0-2H2O` look alike.
-  Both are read as hydrates with optional water. A curator who means 1.0 to 2 writes `Na(1.0-2)H2O`.
-  So `Mg2.00(H2O)6` is refused until it's written `Mg(2.00)(H2O)6`.
-- **And a period before another compound?** `CuSO4.3Cu(OH)2` looks like `O3.5F0.5`, so it's read as
-  4.3 oxygens, and `has SO4` misses it. `·` or `*` is read rightly. The alternative is to refuse every
-  unbracketed decimal amount of oxygen.
-- **Is `Fe3+x` a charge and x, or 3+x?** It's read as 3+x, like `Fe1+xS`, so iron is required. A
-  curator who means the charge writes `Fe³⁺x` or `Fe3+(x)`. Likewise `(Mg+Fe)` is read as a charge and
-  requires both, `NO2-` as having one oxygen, and `CaSO4-2(H2O)` as a range. Each could be refused
-  instead, along with the valid formulas that look the same.
-- **Can `1-x` be zero?** Here it can't, so pyrrhotite's `Fe1-xS` requires iron. But then
-  `(Mg1-xFex)O` requires magnesium, which is wrong if x reaches 1.
-- **Should an unlikely formula be refused?** A slip that's still a formula is read as it's written:
-  `Al203` is 203 aluminiums, `CaCo3` has cobalt, and `CnH2n` has copernicium.
-- **May a CSV cell have several lines?** Here it may. So a quote that opens a cell and is never
-  closed, with an inch mark such as `3"` lower in its column, hides the rows between them. Only
-  refusing such cells would rule that out.
+These are all about `--read-labels`.
+- **What if one wording is doubtful on one label and not on another?** `Calamine` is ambiguous alone,
+  and doubtful in `Quartz after Calcite and Calamine`. Here it has a row in "Unresolved names" for
+  each reason, so that no specimen is given the wrong one.
+- **Is `Silver,ruby` the listed `Silver, ruby`?** Here it is, since spacing doesn't matter and cutting
+  it would count silver. Without the option it's still unknown. If such spellings are both listed,
+  with different meanings, each has its own, and a third is unknown.
+- **What of three names, as in `Quartz var. Amethyst (twinned)`?** They could be paired in two ways, so
+  here the part is doubtful, even if all three agree.
+- **Is the quartz in `Goethite after on Quartz` replaced?** Here it is. Empty parts are ignored, so
+  it's the part that follows `after`.
 
 ## Rules that must always hold
 1. A specimen counts once in every total of specimens, however many minerals or rows it has.
 2. A specimen counts once under each species that it bears, however many names it has for it.
 3. A variety or an old name never adds a species.
 4. An ambiguous name stays unresolved, whether it's a mineral's or a place's. Nothing is guessed.
+   A pair such as `Calamine (Smithsonite)` names its species, so with `--read-labels` it isn't ambiguous.
 5. An element is never called required if the formula can do without it, and no element is both
    required and optional in one species.
 6. A species has one class, which comes from the first of my rules that fits it.
 7. Nothing in my catalog is dropped silently. What can't be resolved is counted and listed.
+8. A doubtful or replaced mineral never puts a specimen under a species.
+9. A label that's listed whole means the same with `--read-labels` as without it.
+10. Every part of a label is counted, or is listed as unresolved or as replaced.
 
 ## Other rules
-- A name on a label is looked up whole. `Calcite?` and `Quartz var. Amethyst` are unresolved unless
-  they're in the reference list. Accents count.
+- Without `--read-labels`, a label is looked up whole. `Calcite?` and `Quartz var. Amethyst` are then
+  unresolved unless they're in the reference list. Accents always count.
+- With it, a label is read in parts, as README.md says. The finer rules are these:
+  - A word ends at a space, a comma, `&`, `?` or a round bracket, and `var.`, `cf.` and `ps.` need no
+    space after them. So `cone-in-cone` and `and/or` are single words, and square brackets are letters.
+  - A `?` or a word such as `or` or `after` has no effect inside a listed name.
+  - A doubtful part's names are what stands between its brackets, marks and joining words. So
+    `Quartz (with Calcite)` could mean either, and `Massive Galena?` is just `doubtful`.
+  - A part with one `var.` or one pair of brackets that isn't a pair of names, such as `(Quartz)`,
+    `Quartz var.` or `Quartz (Amethyst) crystals`, is looked up whole.
+- A species' name that's also listed as an old name of another species is ambiguous.
+- Rows with the same catalog number are one specimen. The report lists those numbers, in case one was
+  given out twice.
 - Catalog numbers are compared exactly, apart from spacing. A row with no number is a mistake.
 - A bare ditto mark (`"`) in a CSV file is a mistake, since with another quote it would hide rows.
+- A CSV cell may have several lines. So a quote that opens a cell and is never closed, with an inch
+  mark such as `3"` lower in its column, hides the rows between them.
 - In `refers to`, a species' name means that species, even if it's also an old name of another.
 - A formula on a row that isn't a species is ignored. A species' unreadable formula is a mistake.
+- Interchangeable elements are all optional, even the first. For zinc to be required, `(Zn,Fe)S` is
+  written `ZnS`.
 - An amount may be zero if its first term has `x`, `y` or `z`, or if it's a range from or to 0. That
-  makes its part optional. `n` and `1-x` are taken to be above zero.
+  makes its part optional. `n` and `1-x` are taken to be above zero, so `Fe1-xS` requires iron, and
+  `(Mg1-xFex)O` requires magnesium.
 - `Fe2+x`, `Al1+0.5x` and `Na3-(x+y)` are amounts. A plus before a bracket, as in `Fe3+(1-x)`, is a
-  charge.
+  charge. `Fe3+x` is 3+x, and the charge is written `Fe³⁺x` or `Fe3+(x)`.
+- `(Mg+Fe)` has a charge and requires both, `NO2-` has one oxygen, and `CaSO4-2(H2O)` has a range.
+- A slip that's still a formula is read as it's written: `Al203` is 203 aluminiums, `CaCo3` has cobalt,
+  and `CnH2n` has copernicium.
 - A period before an amount of `H2O` is a hydrate's dot, unless it follows a lone 0. A period
-  between a lowered digit and a full-size one is a dot too.
+  between a lowered digit and a full-size one is a dot too. So `SiO2.0-2H2O` and `Na1.0-2H2O` are both
+  hydrates with optional water, and 1.0 to 2 is written `Na(1.0-2)H2O`. `Mg2.00(H2O)6` is refused until
+  it's written `Mg(2.00)(H2O)6`.
+- A period before another compound is a decimal point. `CuSO4.3Cu(OH)2` has 4.3 oxygens, and `has SO4`
+  misses it, unless it's written with `·` or `*`.
 - A comma between two digits is a mistake, so a choice is written `(CO3, 2Cl)`. Only single
   elements, as in `Au,Ag`, are interchangeable without brackets.
 - A dash before another part, as in `Mg2SiO4-Fe2SiO4`, is a mistake, and so is a sign in place of
@@ -71,6 +83,8 @@
   If it isn't, or if a row's locality is unknown or ambiguous, the specimen has no place.
 - A specimen with no resolved species still counts in the total and in its region.
 - The richest places and the repeats go by the smallest place that matched, whatever `--depth` is.
+- A gap is measured against my own lists: the species, elements and places that I list and don't hold,
+  and the classes that a region lacks.
 - A gap in a region isn't repeated for the regions inside it.
 - The files are checked in the order species, rules, places, catalog, and the command stops after
   the first that has mistakes.
