@@ -1,12 +1,25 @@
 // Turns the catalog's rows into specimens, with their names and localities resolved.
 import ./input { Mistake }
+import ./labels { Label, Part }
 import ./places { Location, PlaceId, Places, lies_in }
 import ./reference { Reference, SpeciesId }
 
 // What the catalog says of one specimen, in all the rows that have its number.
 pub data Record { names: List<Text> = [], localities: Set<Text> = Set(), rows: Int = 0 }
 
-pub data Specimen { number: Text, record: Record, species: List<SpeciesId>, origin: Origin }
+pub data Specimen {
+  number: Text,
+  record: Record,
+  labels: List<Label>,
+  species: List<SpeciesId>,
+  origin: Origin,
+}
+
+pub fn Specimen.parts(self) -> List<Part> { @labels.flat_map(label => label.parts) }
+
+pub fn Specimen.has_unresolved_name(self) -> Bool {
+  @labels.any(label => label.parts.any(part => part.is_unresolved()))
+}
 
 // :conflicting is a specimen whose rows give places that can't all be right.
 pub type Origin = place(PlaceId) | conflicting | unresolved | unrecorded
@@ -27,17 +40,22 @@ fn specimens_of(take entries: List<Entry>, reference: Reference, places: Places)
   // A specimen has all that its rows say, and its species and its place come from that.
   claim every specimen in result { specimen.record.gathers(specimen.number, old entries) }
   claim every specimen in result {
-    specimen.species == species_named(specimen.record.names, reference)
+    specimen.labels == specimen.record.names.map(name => labels.read(name, reference))
+      and specimen.species == labels.species_in(specimen.labels)
       and specimen.origin == specimen.record.origin(places)
   }
 
   records = merge_rows(entries)
   entries = []  // A large catalog's rows are freed before its specimens are built.
-  records.map((number, record) => Specimen {
-    number,
-    record,
-    species: species_named(record.names, reference),
-    origin: record.origin(places),
+  records.map((number, record) => {
+    own = record.names.map(name => labels.read(name, reference))
+    Specimen {
+      number,
+      record,
+      species: labels.species_in(own),
+      labels: own,
+      origin: record.origin(places),
+    }
   })
 }
 
@@ -97,23 +115,6 @@ fn merge_rows(entries: [Entry]) -> Map<Text, Record> {
   }
 
   records
-}
-
-fn species_named(names: [Text], reference: Reference) -> List<SpeciesId> {
-  // A specimen bears just the species that its names resolve to.
-  claim every id: SpeciesId {
-    result.has(id) == names.any(name => reference.resolve(name) == :species(id))
-  }
-
-  // Two names for one species don't make it a specimen with several.
-  claim every at, id in result { not result[..at].has(id) }
-
-  var species = List<SpeciesId>()
-  for name in names {
-    if reference.resolve(name) is :species(id) { species.push_unique(id) }
-  }
-
-  species
 }
 
 fn Record.origin(self, places: Places) -> Origin {

@@ -50,7 +50,7 @@ pub fn Collection.new(
   class_of = reference.species.map(species => classes.classify(species))
   by_species = tally.count(specimens, specimen => specimen.species)
   by_class = tally.count(specimens, specimen => classes_of(specimen, class_of))
-  possibly_hidden = Set.of(specimens.flat_map(specimen => other_candidates(specimen, reference)))
+  possibly_hidden = Set.of(specimens.flat_map(specimen => other_candidates(specimen)))
   Collection {
     reference,
     classes,
@@ -72,19 +72,12 @@ fn classes_of(specimen: Specimen, class_of: [ClassId]) -> List<ClassId> {
 }
 
 // The species that a specimen's ambiguous names could mean, apart from those it's known to bear.
-fn other_candidates(specimen: Specimen, reference: Reference) -> List<SpeciesId> {
-  specimen.record.names.flat_map(name => {
-    :ambiguous(candidates) = reference.resolve(name) else return []
-    candidates.filter(id => not specimen.species.has(id))
-  })
+fn other_candidates(specimen: Specimen) -> List<SpeciesId> {
+  specimen.parts().flat_map(part => part.candidates()).filter(id => not specimen.species.has(id))
 }
 
 // Whether the collection may have more of a species than was counted, under an ambiguous name.
 pub fn Collection.may_be_hidden(self, id: SpeciesId) -> Bool { @possibly_hidden.has(id) }
-
-pub fn Collection.has_unresolved_name(self, specimen: Specimen) -> Bool {
-  specimen.record.names.any(name => @reference.resolve(name) is not :species(_))
-}
 
 pub fn Collection.hedged_name(self, id: SpeciesId) -> Text {
   if @may_be_hidden(id) { "{@species_name(id)}*" } else { @species_name(id) }

@@ -11,10 +11,7 @@ pub fn overview(collection: Collection) -> Text {
     ("  with one species", specimens.count(each => each.species.size == 1)),
     ("  with several species", specimens.count(each => each.species.size > 1)),
     ("  with no resolved species", specimens.count(each => each.species.is_empty())),
-    (
-      "Specimens with an unresolved name",
-      specimens.count(each => collection.has_unresolved_name(each)),
-    ),
+    ("Specimens with an unresolved name", specimens.count(each => each.has_unresolved_name())),
     ("Species listed", listed.size),
     ("  held", listed.count(id => collection.is_held(id))),
     ("  held in a sole example", listed.count(id => collection.by_species.of(id) == 1)),

@@ -2,33 +2,41 @@
 import ./catalog { Specimen }
 import ./collection { Collection }
 import ./input { name_key }
+import ./labels { Part }
 import ./layout { count, numbers, words }
+import ./listings { Listing, is_listed }
 import ./reference { Resolution }
 import ./places { Location }
 
-// One wording in the catalog, as it was first spelled, with the positions of its specimens.
-data Query { wording: Text, specimens: List<Int> = [] }
-
 pub fn names(collection: Collection, top: Int) -> Text {
-  body = query_table("Name", name_queries(collection), collection, top, name => {
-    name_problem(collection, collection.reference.resolve(name), top)
-  })
+  body = query_table(
+    "Name",
+    name_queries(collection),
+    collection,
+    top,
+    part => part.written,
+    part => {
+      match part.reading {
+        :named(resolution) => name_problem(collection, resolution, top)
+      }
+    },
+  )
 
   layout.section("Unresolved names", body)
 }
 
-fn name_queries(collection: Collection) -> Map<Text, Query> {
-  // Each name on a specimen gives a species or is listed with that specimen.
+fn name_queries(collection: Collection) -> Map<Text, Listing<Part>> {
+  // Each part of a label gives a species or is listed with its specimen.
   claim every at, specimen in collection.specimens {
-    every name in specimen.record.names {
-      collection.reference.resolve(name) is :species(_) or is_listed(result, name_key(name), at)
+    every part in specimen.parts() {
+      part.reading is :named(:species(_)) or is_listed(result, name_key(part.written), at)
     }
   }
 
-  find_queries(
+  listings.gather(
     collection.specimens,
-    specimen => specimen.record.names,
-    name => collection.reference.resolve(name) is not :species(_),
+    specimen => specimen.parts().filter(part => part.is_unresolved()),
+    part => name_key(part.written),
   )
 }
 
@@ -43,14 +51,21 @@ fn name_problem(collection: Collection, resolution: Resolution, top: Int) -> Tex
 }
 
 pub fn localities(collection: Collection, top: Int) -> Text {
-  body = query_table("Locality", locality_queries(collection), collection, top, locality => {
-    locality_problem(collection, collection.places.locate(locality), top)
-  })
+  body = query_table(
+    "Locality",
+    locality_queries(collection),
+    collection,
+    top,
+    locality => locality,
+    locality => {
+      locality_problem(collection, collection.places.locate(locality), top)
+    },
+  )
 
   layout.section("Unresolved localities", body)
 }
 
-fn locality_queries(collection: Collection) -> Map<Text, Query> {
+fn locality_queries(collection: Collection) -> Map<Text, Listing<Text>> {
   // Each locality is matched in full, is blank, or is listed with its specimen.
   claim every at, specimen in collection.specimens {
     every locality in specimen.record.localities {
@@ -59,10 +74,12 @@ fn locality_queries(collection: Collection) -> Map<Text, Query> {
     }
   }
 
-  find_queries(
+  listings.gather(
     collection.specimens,
-    specimen => specimen.record.localities.keys(),
-    locality => collection.places.locate(locality) is not :at(_) | :unrecorded,
+    specimen => specimen.record.localities.keys().filter(locality => {
+      collection.places.locate(locality) is not :at(_) | :unrecorded
+    }),
+    locality => name_key(locality),
   )
 }
 
@@ -76,70 +93,19 @@ fn locality_problem(collection: Collection, location: Location, top: Int) -> Tex
   }
 }
 
-fn find_queries(
-  specimens: [Specimen],
-  wordings_of: pure fn(Specimen) -> List<Text>,
-  is_unresolved: pure fn(Str) -> Bool,
-) -> Map<Text, Query> {
-  // A wording's query has just the specimens on which that wording is unresolved.
-  claim every key: Text, at: Int {
-    is_listed(result, key, at)
-      == (specimens.get(at) is some(specimen) and any wording in wordings_of(specimen) {
-        name_key(wording) == key and is_unresolved(wording)
-      })
-  }
-
-  var queries = Map<Text, Query>()
-  for position, specimen in specimens {
-    add_queries(edit queries, position, wordings_of(specimen), is_unresolved)
-  }
-
-  queries
-}
-
-fn add_queries(
-  edit queries: Map<Text, Query>,
-  position: Int,
-  wordings: [Text],
-  is_unresolved: pure fn(Str) -> Bool,
-) {
-  claim every key: Text, at: Int {
-    is_listed(queries, key, at)
-      == (is_listed(old queries, key, at)
-        or (at == position
-          and any wording in wordings { name_key(wording) == key and is_unresolved(wording) }))
-  }
-
-  for done, wording in wordings {
-    invariant every key: Text, at: Int {
-      is_listed(queries, key, at)
-        == (is_listed(old queries, key, at)
-          or (at == position
-            and any each in wordings[..done] { name_key(each) == key and is_unresolved(each) }))
-    }
-
-    if not is_unresolved(wording) { continue }
-    edit query = queries.get_or_insert(name_key(wording), Query { wording })
-    if query.specimens.last() != position { query.specimens.push(position) }
-  }
-}
-
-spec fn is_listed(queries: Map<Text, Query>, key: Text, specimen: Int) -> Bool {
-  queries.get(key) is some(query) and query.specimens.has(specimen)
-}
-
-fn query_table(
+fn query_table<K: Key, T: Copy + Owned>(
   title: Str,
-  queries: Map<Text, Query>,
+  queries: Map<K, Listing<T>>,
   collection: Collection,
   top: Int,
-  problem_with: fn(Str) -> Text,
+  wording_of: fn(T) -> Text,
+  problem_with: fn(T) -> Text,
 ) -> Text {
-  ranked = queries.values().sorted_by(query => (-query.specimens.size, query.wording[..]))
-  rows: List<List<Text>> = ranked.map(query => {
-    found_on = layout.first_few(query.specimens, top, at => collection.specimens[at].number)
-    [query.wording, count(query.specimens.size), "{problem_with(query.wording)}; see {found_on}"]
-  })
+  rows: List<List<Text>> = listings.ranked(queries, wording_of).map(query => [
+    wording_of(query.first),
+    count(query.specimens.size),
+    "{problem_with(query.first)}; see {query.first_numbers(collection.specimens, top)}",
+  ])
 
   layout.table_of([words(title), numbers("Specimens"), words("Why")], rows)
 }
