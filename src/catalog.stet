@@ -1,6 +1,6 @@
 // Turns the catalog's rows into specimens, with their names and localities resolved.
 import ./input { Mistake }
-import ./labels { Label, Part }
+import ./labels { Label, Mode, Part }
 import ./places { Location, PlaceId, Places, lies_in }
 import ./reference { Reference, SpeciesId }
 
@@ -26,11 +26,21 @@ pub type Origin = place(PlaceId) | conflicting | unresolved | unrecorded
 
 data Entry { number: Text, names: List<Text>, locality: Text }
 
-pub fn read(text: Str, reference: Reference, places: Places) -> List<Specimen> {
-  specimens_of(read_entries(text), reference, places)
+pub fn read(
+  text: Str,
+  reference: Reference,
+  places: Places,
+  mode: Mode = :whole,
+) -> List<Specimen> {
+  specimens_of(read_entries(text), reference, places, mode)
 }
 
-fn specimens_of(take entries: List<Entry>, reference: Reference, places: Places) -> List<Specimen> {
+fn specimens_of(
+  take entries: List<Entry>,
+  reference: Reference,
+  places: Places,
+  mode: Mode,
+) -> List<Specimen> {
   // Every row belongs to a specimen, and no two specimens share a number.
   claim every entry in old entries { result.any(specimen => specimen.number == entry.number) }
   claim every at, specimen in result {
@@ -40,7 +50,7 @@ fn specimens_of(take entries: List<Entry>, reference: Reference, places: Places)
   // A specimen has all that its rows say, and its species and its place come from that.
   claim every specimen in result { specimen.record.gathers(specimen.number, old entries) }
   claim every specimen in result {
-    specimen.labels == specimen.record.names.map(name => labels.read(name, reference))
+    specimen.labels == specimen.record.names.map(name => labels.read(name, reference, mode))
       and specimen.species == labels.species_in(specimen.labels)
       and specimen.origin == specimen.record.origin(places)
   }
@@ -48,7 +58,7 @@ fn specimens_of(take entries: List<Entry>, reference: Reference, places: Places)
   records = merge_rows(entries)
   entries = []  // A large catalog's rows are freed before its specimens are built.
   records.map((number, record) => {
-    own = record.names.map(name => labels.read(name, reference))
+    own = record.names.map(name => labels.read(name, reference, mode))
     Specimen {
       number,
       record,

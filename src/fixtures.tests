@@ -1,6 +1,7 @@
 import ./catalog
 import ./classes { Classes }
 import ./collection { Collection }
+import ./labels { Mode }
 import ./places { Places }
 import ./reference { Reference }
 
@@ -19,10 +20,16 @@ const rules = "Sulfides: has S\nOxides: has O"
 const outline = "Europe\n  England\n    Cornwall\n  Spain\nAmerica\n  Peru\n  Chile"
 
 // A collection with these rows in its catalog, and the small lists above.
-pub fn collection_of(rows: Str, hierarchy: Str = outline, more_species: Str = "") -> Collection {
+pub fn collection_of(
+  rows: Str,
+  hierarchy: Str = outline,
+  more_species: Str = "",
+  reads_labels: Bool = false,
+) -> Collection {
   reference = Reference.read("{species}\n{more_species}")
   places = Places.read(hierarchy)
-  specimens = catalog.read("number,minerals,locality\n{rows}", reference, places)
+  mode = Mode.of(reads_labels, reference)
+  specimens = catalog.read("number,minerals,locality\n{rows}", reference, places, mode)
   Collection.new(reference, Classes.read(rules, reference), places, specimens)
 }
 

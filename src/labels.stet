@@ -1,15 +1,50 @@
 // Says what a label means. A label is what stands between semicolons in the catalog.
+import ./label_pieces { divide }
+import ./label_tokens { NameIndex, Token, tokens_in }
 import ./reference { Reference, Resolution, SpeciesId }
 
-pub data Label { written: Text, parts: List<Part> }
+pub type Mode = whole | in_parts(NameIndex)
+
+pub fn Mode.of(reads_labels: Bool, reference: Reference) -> Mode {
+  if reads_labels { :in_parts(NameIndex.of(reference)) } else { :whole }
+}
+
+pub data Label { written: Text, is_listed: Bool, parts: List<Part> }
 
 pub data Part { written: Text, reading: Reading }
 
 pub type Reading = | named(Resolution)
 
-pub fn read(written: Str, reference: Reference) -> Label {
-  Label { written, parts: [Part { written, reading: :named(reference.resolve(written)) }] }
+pub fn read(written: Str, reference: Reference, mode: Mode) -> Label {
+  whole = reference.resolve(written)
+  is_listed = whole is not :unknown
+  if not is_listed and mode is :in_parts(names) and tokens_in(written, names) is some(tokens) {
+    parts = divide(tokens).map(piece => look_up(written, tokens[piece.start..piece.end], reference))
+    if not parts.is_empty() { return Label { written, is_listed, parts } }
+  }
+
+  Label { written, is_listed, parts: [Part { written, reading: :named(whole) }] }
 }
+
+fn look_up(label: Str, tokens: [Token], reference: Reference) -> Part {
+  Part { written: text_of(label, tokens), reading: :named(resolve(label, tokens, reference)) }
+}
+
+// A name that's spaced as it is in the list comes before one that only has the same words.
+fn resolve(label: Str, tokens: [Token], reference: Reference) -> Resolution {
+  exact = reference.resolve(text_of(label, tokens))
+  if exact is :unknown and tokens is [only] and only.kind is :name(meaning) {
+    meaning
+  } else {
+    exact
+  }
+}
+
+fn text_of(label: Str, tokens: [Token]) -> Str {
+  label[tokens[0].start..tokens[tokens.size - 1].end]
+}
+
+pub fn Label.gives_species(self) -> Bool { @parts.any(part => part.species() is not none) }
 
 pub fn Part.is_unresolved(self) -> Bool {
   match @reading {

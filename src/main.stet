@@ -6,6 +6,7 @@ import ./catalog
 import ./classes { Classes }
 import ./collection { Collection }
 import ./input
+import ./labels { Mode }
 import ./places { Places }
 import ./reference { Reference }
 import ./report
@@ -18,6 +19,7 @@ data Options {
   rules: cli.File,      // the rules that give each species a class
   depth: Positive = 2,  // how many levels of places count as regions
   top: Positive = 10,   // how many entries to show in each ranking
+  read_labels: Bool,    // read labels such as "Calcite on Fluorite" in parts
 }
 
 type Positive = Int where it >= 1
@@ -51,10 +53,11 @@ fn run(options: Options) {
   reference = load(options.species, text => Reference.read(text))
   classes = load(options.rules, text => Classes.read(text, reference))
   places = load(options.places, text => Places.read(text))
-  specimens = load(options.catalog, text => catalog.read(text, reference, places))
+  mode = Mode.of(options.read_labels, reference)
+  specimens = load(options.catalog, text => catalog.read(text, reference, places, mode))
 
   collection = Collection.new(reference, classes, places, specimens)
-  profile = report.write(collection, options.depth, options.top)
+  profile = report.write(collection, options.depth, options.top, options.read_labels)
   io.with_stdout(printer => printer(profile)) catch e {
     fail Refusal { exit_code: output_lost_code, messages: ["the report is incomplete: {e.text()}"] }
   }

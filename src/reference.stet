@@ -269,6 +269,9 @@ pub fn Reference.find_species(self, name: Str) -> SpeciesId? {
   (try @meanings.get(key)).candidates.first_where(id => name_key(@species[id].name) == key)
 }
 
+// The key of every listed name, whatever its status.
+pub fn Reference.names(self) -> List<Text> { @meanings.keys() }
+
 // Says what a name on a label means.
 pub fn Reference.resolve(self, name: Str) -> Resolution {
   claim if result is :species(id) { 0 <= id < @species.size }

@@ -3,13 +3,14 @@ import ./collection { Collection }
 import ./element_holdings
 import ./gaps
 import ./holdings
+import ./label_sections
 import ./regions { Regions }
 import ./standouts
 import ./unresolved
 
-pub fn write(collection: Collection, depth: Int, top: Int) -> Text {
+pub fn write(collection: Collection, depth: Int, top: Int, reads_labels: Bool = false) -> Text {
   counts = Regions.of(collection, depth)
-  [
+  var sections: List<Text> = [
     holdings.overview(collection),
     holdings.by_class(collection),
     regions.by_region(collection, counts),
@@ -24,8 +25,15 @@ pub fn write(collection: Collection, depth: Int, top: Int) -> Text {
     gaps.in_classes_by_region(collection, counts, top),
     element_holdings.by_element(collection),
     holdings.by_species(collection),
+  ]
+
+  if reads_labels { sections.push(label_sections.read_in_parts(collection, top)) }
+
+  sections.append([
     unresolved.names(collection, top),
     unresolved.localities(collection, top),
     unresolved.entries(collection),
-  ].join("\n")
+  ])
+
+  sections.join("\n")
 }

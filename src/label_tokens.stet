@@ -1,0 +1,118 @@
+// Cuts a label into listed names, other words, and the marks and words that join them.
+import unicode
+import ./reference { Reference, Resolution }
+
+// `start` and `end` are offsets in the label. A bracket is outside the pair that it belongs to.
+pub data Token { start: Int, end: Int, kind: Kind, in_brackets: Bool = false }
+
+pub type Kind =
+  | name(Resolution)
+  | word
+  | open
+  | close
+  | comma
+  | conjunction  // "&" or "and"
+  | preposition  // "with", "on" or "in"
+
+table kind_of(key: Str) -> Kind {
+  "("                    => :open
+  ")"                    => :close
+  ","                    => :comma
+  "&" or "and"           => :conjunction
+  "with" or "on" or "in" => :preposition
+  else                   => :word
+}
+
+// A word or a mark, with the key that it's compared by.
+data Word { start: Int, end: Int, key: Text }
+
+fn is_mark(char: Char) -> Bool { char is '(' | ')' | ',' | '&' }
+
+fn words_in(text: Str) -> List<Word> {
+  var words = List<Word>(), at = 0
+  loop {
+    (spaces, rest) = unicode.split_prefix_where(text[at..], char => char.is_space())
+    if rest.is_empty() { return words }
+    start = at + spaces.size
+    at = start + first_word_size(rest)
+    words.push(Word { start, end: at, key: unicode.name_key(text[start..at]) })
+  }
+}
+
+fn first_word_size(text: Str) -> Int {
+  (word, _) = unicode.split_prefix_where(text, char => not char.is_space() and not is_mark(char))
+  if word.is_empty() { 1 } else { word.size }  // A mark is one byte.
+}
+
+// The listed names as a tree, with a branch for each word. The root comes first.
+pub type NameIndex { nodes: List<Node> }
+
+data Node { next: Map<Text, Int> = Map(), meaning: Resolution? = none }
+
+pub fn NameIndex.of(reference: Reference) -> NameIndex {
+  var nodes: List<Node> = [Node {}]
+  for name in reference.names() {
+    var at = 0
+    for word in words_in(name) {
+      unused = nodes.size
+      at = nodes[at].next.get_or_insert(word.key, unused)
+      if at == unused { nodes.push(Node {}) }
+    }
+
+    // If names differ only in the spaces around a mark, their words don't say which is meant.
+    meaning = reference.resolve(name)
+    clashes = nodes[at].meaning is some(other) and other != meaning
+    nodes[at].meaning = if clashes { Resolution.unknown } else { meaning }
+  }
+
+  NameIndex { nodes }
+}
+
+// The longest listed name that the words begin with: how many words it has, and what it means.
+fn NameIndex.longest_name(self, words: [Word]) -> (Int, Kind)? {
+  var longest: (Int, Kind)? = none, at = 0
+  for index, word in words {
+    at = @nodes[at].next.get(word.key) else break
+    if @nodes[at].meaning is some(meaning) { longest = (index + 1, Kind.name(meaning)) }
+  }
+
+  longest
+}
+
+// Returns none if the label's brackets are unbalanced.
+pub fn tokens_in(label: Str, names: NameIndex) -> List<Token>? {
+  if not is_balanced(label) { return none }
+  words = words_in(label)
+  var tokens = List<Token>(), at = 0
+  while at < words.size {
+    (length, kind) = names.longest_name(words[at..]) else (1, kind_of(words[at].key))
+    tokens.push(Token { start: words[at].start, end: words[at + length - 1].end, kind })
+    at += length
+  }
+
+  mark_brackets(tokens)
+}
+
+fn is_balanced(text: Str) -> Bool {
+  var depth = 0
+  for byte in text.bytes {
+    if byte == '(' { depth += 1 }
+    if byte == ')' { depth -= 1 }
+    if depth < 0 { return false }
+  }
+
+  depth == 0
+}
+
+// Returns none if a listed name has taken just one bracket of a pair.
+fn mark_brackets(take tokens: List<Token>) -> List<Token>? {
+  var depth = 0
+  for edit token in tokens {
+    if token.kind is :close { depth -= 1 }
+    if depth < 0 { return none }
+    token.in_brackets = depth > 0
+    if token.kind is :open { depth += 1 }
+  }
+
+  if depth == 0 { tokens } else { none }
+}

@@ -1,0 +1,80 @@
+const species_list = """
+  name,status,formula,refers to
+  Silver,species,,
+  Galena,species,,
+  Pyrite,species,,
+  Proustite,species,,
+  Quartz,species,,
+  Calcite,species,,
+  Smithsonite,species,,
+  Hemimorphite,species,,
+  Almandine,species,,
+  Åkermanite,species,,
+  Monazite-(Ce),species,,
+  Amethyst,variety,,Quartz
+  Cone in cone,variety,,Calcite
+  Calamine,old name,,Smithsonite; Hemimorphite
+  "Silver, ruby",old name,,Proustite
+  Native silver,synonym,,Silver
+  Garnet,group,,Almandine
+  Monazite,group,,Monazite-(Ce)
+  Limonite,group,,
+  """
+
+// Each part as it's written, and what it comes to.
+fn parts_with(label: Str, more_names: Str) -> Text {
+  reference = Reference.read("{species_list}\n{more_names}")
+  read(label, reference, Mode.of(true, reference)).parts
+    .map(part => "{part.written} = {describe(part.reading, reference)}")
+    .join(" | ")
+}
+
+fn describe(reading: Reading, reference: Reference) -> Text {
+  match reading {
+    :named(:species(id)) => reference.species[id].name
+    :named(:ambiguous(ids)) => "ambiguous{names_of(ids, reference)}"
+    :named(:unknown) => "unknown"
+  }
+}
+
+fn names_of(ids: [SpeciesId], reference: Reference) -> Text {
+  ids.map(id => " {reference.species[id].name}").join("")
+}
+
+fn parts_of(label: Str) -> Text { parts_with(label, "") }
+
+test parts_of {
+  // A label divides outside brackets.
+  "Galena,Pyrite&Quartz"              => "Galena = Galena | Pyrite = Pyrite | Quartz = Quartz"
+  "åKERMANITE IN mud"                 => "åKERMANITE = Åkermanite | mud = unknown"
+  "on Galena, and Calamine,"          => "Galena = Galena | Calamine = ambiguous Smithsonite Hemimorphite"
+  "Galena-on-Quartz"                  => "Galena-on-Quartz = unknown"
+  "Galena and/or Pyrite"              => "Galena and/or Pyrite = unknown"
+  "((a), Galena, b) with Quartz"      => "((a), Galena, b) = unknown | Quartz = Quartz"
+
+  // With no parts, or unbalanced brackets, it's looked up whole.
+  ", with &"                          => ", with & = unknown"
+  "Galena on (Quartz"                 => "Galena on (Quartz = unknown"
+  "Galena, )Quartz("                  => "Galena, )Quartz( = unknown"
+
+  // A listed name is never cut up, or picked out of other words.
+  "Silver, ruby on cone IN cone"      => "Silver, ruby = Proustite | cone IN cone = Calcite"
+  "Silver ,ruby"                      => "Silver ,ruby = Proustite"
+  "Silver, rubyish"                   => "Silver = Silver | rubyish = unknown"
+  "Native silver, ruby"               => "Native silver = Silver | ruby = unknown"
+  "Massive Galena"                    => "Massive Galena = unknown"
+  "Silver, ruby red"                  => "Silver, ruby red = unknown"
+  "Grey cone in cone"                 => "Grey cone in cone = unknown"
+  "Cone in Quartz"                    => "Cone = unknown | Quartz = Quartz"
+  "Monazite-(Ce) & Monazite-(La, Nd)" => "Monazite-(Ce) = Monazite-(Ce) | Monazite-(La, Nd) = unknown"
+}
+
+test "names that differ only in the spaces around a mark keep their own meanings" {
+  expect parts_with("Silver,ruby & Silver, ruby & Silver , ruby", "\"Silver,ruby\",synonym,,Galena")
+    == "Silver,ruby = Galena | Silver, ruby = Proustite | Silver , ruby = unknown"
+}
+
+test "a bracket in a listed name never lets the label divide inside brackets" {
+  label = each("Ore (a, Galena, b)", "(a, Galena, ore)", "Ore (a on Galena")
+  expect parts_with(label, "Ore (a,synonym,,Pyrite\nore),synonym,,Pyrite") == "{label} = unknown"
+}
