@@ -71,12 +71,12 @@ fn classes_of(specimen: Specimen, class_of: [ClassId]) -> List<ClassId> {
   specimen.species.map(id => class_of[id])
 }
 
-// The species that a specimen's ambiguous names could mean, apart from those it's known to bear.
+// The species that a specimen's unresolved names could mean, apart from those it's known to bear.
 fn other_candidates(specimen: Specimen) -> List<SpeciesId> {
   specimen.parts().flat_map(part => part.candidates()).filter(id => not specimen.species.has(id))
 }
 
-// Whether the collection may have more of a species than was counted, under an ambiguous name.
+// Whether the collection may have more of a species than was counted, under an unresolved name.
 pub fn Collection.may_be_hidden(self, id: SpeciesId) -> Bool { @possibly_hidden.has(id) }
 
 pub fn Collection.hedged_name(self, id: SpeciesId) -> Text {

@@ -13,6 +13,7 @@ pub type Kind =
   | comma
   | conjunction  // "&" or "and"
   | preposition  // "with", "on" or "in"
+  | doubt        // "?", "cf." or "or"
 
 table kind_of(key: Str) -> Kind {
   "("                    => :open
@@ -20,13 +21,14 @@ table kind_of(key: Str) -> Kind {
   ","                    => :comma
   "&" or "and"           => :conjunction
   "with" or "on" or "in" => :preposition
+  "?" or "cf." or "or"   => :doubt
   else                   => :word
 }
 
 // A word or a mark, with the key that it's compared by.
 data Word { start: Int, end: Int, key: Text }
 
-fn is_mark(char: Char) -> Bool { char is '(' | ')' | ',' | '&' }
+fn is_mark(char: Char) -> Bool { char is '(' | ')' | ',' | '&' | '?' }
 
 fn words_in(text: Str) -> List<Word> {
   var words = List<Word>(), at = 0
@@ -39,7 +41,14 @@ fn words_in(text: Str) -> List<Word> {
   }
 }
 
+// These end a word even if no space follows.
+const abbreviations: List<Text> = ["cf."]
+
 fn first_word_size(text: Str) -> Int {
+  for short in abbreviations {
+    if text.first_bytes(short.size).equals_no_case_ascii(short) { return short.size }
+  }
+
   (word, _) = unicode.split_prefix_where(text, char => not char.is_space() and not is_mark(char))
   if word.is_empty() { 1 } else { word.size }  // A mark is one byte.
 }
@@ -90,7 +99,7 @@ pub fn tokens_in(label: Str, names: NameIndex) -> List<Token>? {
     at += length
   }
 
-  mark_brackets(tokens)
+  join_suffixes(label, try mark_brackets(tokens))
 }
 
 fn is_balanced(text: Str) -> Bool {
@@ -115,4 +124,19 @@ fn mark_brackets(take tokens: List<Token>) -> List<Token>? {
   }
 
   if depth == 0 { tokens } else { none }
+}
+
+// Brackets after a hyphen, as in "Monazite-(La)", and all that's in them are just more words of the
+// name. Only doubt keeps its meaning there.
+fn join_suffixes(label: Str, take tokens: List<Token>) -> List<Token> {
+  var in_suffix = false
+  for edit token in tokens {
+    if not token.in_brackets and token.kind is not :close {
+      in_suffix = token.kind is :open and label[..token.start].trim_end().ends_with("-")
+    }
+
+    if in_suffix and token.kind is not :doubt { token.kind = :word }
+  }
+
+  tokens
 }

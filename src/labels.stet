@@ -13,17 +13,36 @@ pub data Label { written: Text, is_listed: Bool, parts: List<Part> }
 
 pub data Part { written: Text, reading: Reading }
 
-pub type Reading = | named(Resolution)
+// A doubtful part has the species that its names could mean.
+pub type Reading = named(Resolution) | doubtful(List<SpeciesId>)
 
 pub fn read(written: Str, reference: Reference, mode: Mode) -> Label {
   whole = reference.resolve(written)
   is_listed = whole is not :unknown
   if not is_listed and mode is :in_parts(names) and tokens_in(written, names) is some(tokens) {
-    parts = divide(tokens).map(piece => look_up(written, tokens[piece.start..piece.end], reference))
+    parts =
+      divide(tokens).map(piece => read_piece(written, tokens[piece.start..piece.end], reference))
     if not parts.is_empty() { return Label { written, is_listed, parts } }
   }
 
   Label { written, is_listed, parts: [Part { written, reading: :named(whole) }] }
+}
+
+fn read_piece(label: Str, tokens: [Token], reference: Reference) -> Part {
+  if tokens.any(token => token.kind is :doubt) { return doubtful(label, tokens, reference) }
+  look_up(label, tokens, reference)
+}
+
+// Its names are whatever stands between its marks and joining words.
+fn doubtful(label: Str, tokens: [Token], reference: Reference) -> Part {
+  var possible = Set<SpeciesId>()
+  for name in tokens.split_where(token => token.kind is not :name(_) | :word) {
+    if not name.is_empty() {
+      possible.extend(resolve(label, name, reference).candidates())
+    }
+  }
+
+  Part { written: text_of(label, tokens), reading: :doubtful(possible.keys().sorted()) }
 }
 
 fn look_up(label: Str, tokens: [Token], reference: Reference) -> Part {
@@ -49,14 +68,14 @@ pub fn Label.gives_species(self) -> Bool { @parts.any(part => part.species() is 
 pub fn Part.is_unresolved(self) -> Bool {
   match @reading {
     :named(:species(_)) => false
-    :named(:ambiguous(_) | :unknown) => true
+    :named(:ambiguous(_) | :unknown) | :doubtful(_) => true
   }
 }
 
 // The species that an unresolved part could mean.
 pub fn Part.candidates(self) -> List<SpeciesId> {
   match @reading {
-    :named(:ambiguous(ids)) => ids
+    :named(:ambiguous(ids)) | :doubtful(ids) => ids
     :named(:species(_) | :unknown) => []
   }
 }

@@ -34,6 +34,7 @@ fn describe(reading: Reading, reference: Reference) -> Text {
     :named(:species(id)) => reference.species[id].name
     :named(:ambiguous(ids)) => "ambiguous{names_of(ids, reference)}"
     :named(:unknown) => "unknown"
+    :doubtful(ids) => "doubtful{names_of(ids, reference)}"
   }
 }
 
@@ -45,28 +46,41 @@ fn parts_of(label: Str) -> Text { parts_with(label, "") }
 
 test parts_of {
   // A label divides outside brackets.
-  "Galena,Pyrite&Quartz"              => "Galena = Galena | Pyrite = Pyrite | Quartz = Quartz"
-  "åKERMANITE IN mud"                 => "åKERMANITE = Åkermanite | mud = unknown"
-  "on Galena, and Calamine,"          => "Galena = Galena | Calamine = ambiguous Smithsonite Hemimorphite"
-  "Galena-on-Quartz"                  => "Galena-on-Quartz = unknown"
-  "Galena and/or Pyrite"              => "Galena and/or Pyrite = unknown"
-  "((a), Galena, b) with Quartz"      => "((a), Galena, b) = unknown | Quartz = Quartz"
+  "Galena,Pyrite&Quartz"                 => "Galena = Galena | Pyrite = Pyrite | Quartz = Quartz"
+  "åKERMANITE IN mud"                    => "åKERMANITE = Åkermanite | mud = unknown"
+  "on Galena, and Calamine,"             => "Galena = Galena | Calamine = ambiguous Smithsonite Hemimorphite"
+  "Galena-on-Quartz"                     => "Galena-on-Quartz = unknown"
+  "Galena and/or Pyrite"                 => "Galena and/or Pyrite = unknown"
+  "((a), Galena, b) with Quartz"         => "((a), Galena, b) = unknown | Quartz = Quartz"
 
   // With no parts, or unbalanced brackets, it's looked up whole.
-  ", with &"                          => ", with & = unknown"
-  "Galena on (Quartz"                 => "Galena on (Quartz = unknown"
-  "Galena, )Quartz("                  => "Galena, )Quartz( = unknown"
+  ", with &"                             => ", with & = unknown"
+  "Galena on (Quartz"                    => "Galena on (Quartz = unknown"
+  "Galena, )Quartz("                     => "Galena, )Quartz( = unknown"
 
   // A listed name is never cut up, or picked out of other words.
-  "Silver, ruby on cone IN cone"      => "Silver, ruby = Proustite | cone IN cone = Calcite"
-  "Silver ,ruby"                      => "Silver ,ruby = Proustite"
-  "Silver, rubyish"                   => "Silver = Silver | rubyish = unknown"
-  "Native silver, ruby"               => "Native silver = Silver | ruby = unknown"
-  "Massive Galena"                    => "Massive Galena = unknown"
-  "Silver, ruby red"                  => "Silver, ruby red = unknown"
-  "Grey cone in cone"                 => "Grey cone in cone = unknown"
-  "Cone in Quartz"                    => "Cone = unknown | Quartz = Quartz"
-  "Monazite-(Ce) & Monazite-(La, Nd)" => "Monazite-(Ce) = Monazite-(Ce) | Monazite-(La, Nd) = unknown"
+  "Silver, ruby on cone IN cone"         => "Silver, ruby = Proustite | cone IN cone = Calcite"
+  "Silver ,ruby"                         => "Silver ,ruby = Proustite"
+  "Silver, rubyish"                      => "Silver = Silver | rubyish = unknown"
+  "Native silver, ruby"                  => "Native silver = Silver | ruby = unknown"
+  "Massive Galena"                       => "Massive Galena = unknown"
+  "Silver, ruby red"                     => "Silver, ruby red = unknown"
+  "Grey cone in cone"                    => "Grey cone in cone = unknown"
+  "Cone in Quartz"                       => "Cone = unknown | Quartz = Quartz"
+  "Monazite-(Ce) & Monazite-(La, Nd)"    => "Monazite-(Ce) = Monazite-(Ce) | Monazite-(La, Nd) = unknown"
+
+  // Doubt covers its own part, and gives each species once, in the list's order.
+  "Pyrite OR Galena or pyrite on Quartz" => "Pyrite OR Galena or pyrite = doubtful Galena Pyrite | Quartz = Quartz"
+  "Cf.Calamine"                          => "Cf.Calamine = doubtful Smithsonite Hemimorphite"
+  "?Silver, ruby"                        => "?Silver, ruby = doubtful Proustite"
+  "Quartz (or Garnet, Galena)"           => "Quartz (or Garnet, Galena) = doubtful Galena Quartz Almandine"
+  "Massive Galena?"                      => "Massive Galena? = doubtful"
+  "Limonite (?)"                         => "Limonite (?) = doubtful"
+  "Galena, ?"                            => "Galena = Galena | ? = doubtful"
+  "Monazite-(Ce)?"                       => "Monazite-(Ce)? = doubtful Monazite-(Ce)"
+  "Monazite-(Ce?)"                       => "Monazite-(Ce?) = doubtful"
+  "cf. Fahlore-(Silver)"                 => "cf. Fahlore-(Silver) = doubtful"
+  "Fahlore-(Fe) Galena?"                 => "Fahlore-(Fe) Galena? = doubtful"
 }
 
 test "names that differ only in the spaces around a mark keep their own meanings" {

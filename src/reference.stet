@@ -22,6 +22,14 @@ data Meaning { candidates: List<SpeciesId>, is_group: Bool }
 
 pub type Resolution = species(SpeciesId) | ambiguous(List<SpeciesId>) | unknown
 
+pub fn Resolution.candidates(self) -> List<SpeciesId> {
+  match self {
+    :species(id) => [id]
+    :ambiguous(ids) => ids
+    :unknown => []
+  }
+}
+
 // One row of the list. Varieties and old names resolve alike, so both are aliases.
 data Entry { line: Int, name: Name, status: Status, chemistry: Chemistry?, refers_to: List<Name> }
 type Status = species | alias | group

@@ -2,24 +2,21 @@
 import ./catalog { Specimen }
 import ./collection { Collection }
 import ./input { name_key }
-import ./labels { Part }
+import ./labels { Part, Reading }
 import ./layout { count, numbers, words }
 import ./listings { Listing, is_listed }
-import ./reference { Resolution }
+import ./reference { SpeciesId }
 import ./places { Location }
 
 pub fn names(collection: Collection, top: Int) -> Text {
+  queries = name_queries(collection)
   body = query_table(
     "Name",
-    name_queries(collection),
+    queries,
     collection,
     top,
     part => part.written,
-    part => {
-      match part.reading {
-        :named(resolution) => name_problem(collection, resolution, top)
-      }
-    },
+    part => { name_problem(collection, part.reading, top) },
   )
 
   layout.section("Unresolved names", body)
@@ -40,20 +37,27 @@ fn name_queries(collection: Collection) -> Map<Text, Listing<Part>> {
   )
 }
 
-fn name_problem(collection: Collection, resolution: Resolution, top: Int) -> Text {
-  match resolution {
-    :species(_) => panic("a name that resolves has no query")
-    :unknown => "not in the reference list"
-    :ambiguous([]) => "a group, with no species listed"
-    :ambiguous([only]) => "a group, which includes {collection.species_name(only)}"
-    :ambiguous(ids) => "ambiguous: {layout.first_few(ids, top, id => collection.species_name(id))}"
+fn name_problem(collection: Collection, reading: Reading, top: Int) -> Text {
+  match reading {
+    :named(:species(_)) => panic("a name that resolves has no query")
+    :named(:unknown) => "not in the reference list"
+    :named(:ambiguous([])) => "a group, with no species listed"
+    :named(:ambiguous([only])) => "a group, which includes {collection.species_name(only)}"
+    :named(:ambiguous(ids)) => "ambiguous: {first_species(collection, ids, top)}"
+    :doubtful([]) => "doubtful"
+    :doubtful(ids) => "doubtful: {first_species(collection, ids, top)}"
   }
 }
 
+fn first_species(collection: Collection, ids: [SpeciesId], top: Int) -> Text {
+  layout.first_few(ids, top, id => collection.species_name(id))
+}
+
 pub fn localities(collection: Collection, top: Int) -> Text {
+  queries = locality_queries(collection)
   body = query_table(
     "Locality",
-    locality_queries(collection),
+    queries,
     collection,
     top,
     locality => locality,

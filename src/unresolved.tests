@@ -34,3 +34,16 @@ test "one long locality doesn't widen every row" {
   collection = collection_of("1,,{"long story ".repeat(900)}\n2,,Mars")
   expect localities(collection, 9).lines().all(line => line.size < 160)
 }
+
+test "a doubtful part is listed as it's written, and stars what it could be" {
+  collection =
+    collection_of("1,Pyrite or Glance on Quartz,\n2,Mud?; Gold; Gold?,", reads_labels: true)
+  expect rows_of(names(collection, 2)) == [
+    "Gold? 1 doubtful: Gold; see 2",
+    "Mud? 1 doubtful; see 2",
+    "Pyrite or Glance 1 doubtful: Galena, Sphalerite, …; see 1",
+  ]
+
+  expect collection.listed().map(id => collection.hedged_name(id))
+    == ["Galena*", "Gold", "Pyrite*", "Quartz", "Sphalerite*"]
+}
