@@ -13,6 +13,7 @@ pub type Kind =
   | comma
   | conjunction  // "&" or "and"
   | preposition  // "with", "on" or "in"
+  | after        // "after", "pseudomorph after" or "ps. after"
   | doubt        // "?", "cf." or "or"
 
 table kind_of(key: Str) -> Kind {
@@ -21,8 +22,14 @@ table kind_of(key: Str) -> Kind {
   ","                    => :comma
   "&" or "and"           => :conjunction
   "with" or "on" or "in" => :preposition
+  "after"                => :after
   "?" or "cf." or "or"   => :doubt
   else                   => :word
+}
+
+table kind_of_phrase(first: Str, second: Str) -> Kind? {
+  "pseudomorph" or "ps." | "after" => :after
+  _                      | _       => none
 }
 
 // A word or a mark, with the key that it's compared by.
@@ -42,7 +49,7 @@ fn words_in(text: Str) -> List<Word> {
 }
 
 // These end a word even if no space follows.
-const abbreviations: List<Text> = ["cf."]
+const abbreviations: List<Text> = ["cf.", "ps."]
 
 fn first_word_size(text: Str) -> Int {
   for short in abbreviations {
@@ -94,12 +101,24 @@ pub fn tokens_in(label: Str, names: NameIndex) -> List<Token>? {
   words = words_in(label)
   var tokens = List<Token>(), at = 0
   while at < words.size {
-    (length, kind) = names.longest_name(words[at..]) else (1, kind_of(words[at].key))
+    (length, kind) = first_token(words[at..], names)
     tokens.push(Token { start: words[at].start, end: words[at + length - 1].end, kind })
     at += length
   }
 
   join_suffixes(label, try mark_brackets(tokens))
+}
+
+// How many of the words the first token takes, and its kind.
+fn first_token(words: [Word], names: NameIndex) -> (Int, Kind) {
+  if names.longest_name(words) is some(name) { return name }
+  if words is [first, second, ..]
+      and kind_of_phrase(first.key, second.key) is some(kind)
+      and names.longest_name(words[1..]) is none {
+    return (2, kind)
+  }
+
+  (1, kind_of(words[0].key))
 }
 
 fn is_balanced(text: Str) -> Bool {

@@ -1,5 +1,5 @@
 // Says what a label means. A label is what stands between semicolons in the catalog.
-import ./label_pieces { divide }
+import ./label_pieces { Role, divide }
 import ./label_tokens { NameIndex, Token, tokens_in }
 import ./reference { Reference, Resolution, SpeciesId }
 
@@ -14,22 +14,29 @@ pub data Label { written: Text, is_listed: Bool, parts: List<Part> }
 pub data Part { written: Text, reading: Reading }
 
 // A doubtful part has the species that its names could mean.
-pub type Reading = named(Resolution) | doubtful(List<SpeciesId>)
+pub type Reading = named(Resolution) | doubtful(List<SpeciesId>) | replaced
 
 pub fn read(written: Str, reference: Reference, mode: Mode) -> Label {
   whole = reference.resolve(written)
   is_listed = whole is not :unknown
   if not is_listed and mode is :in_parts(names) and tokens_in(written, names) is some(tokens) {
-    parts =
-      divide(tokens).map(piece => read_piece(written, tokens[piece.start..piece.end], reference))
+    parts = divide(tokens)
+      .map(piece => read_piece(written, tokens[piece.start..piece.end], piece.role, reference))
     if not parts.is_empty() { return Label { written, is_listed, parts } }
   }
 
   Label { written, is_listed, parts: [Part { written, reading: :named(whole) }] }
 }
 
-fn read_piece(label: Str, tokens: [Token], reference: Reference) -> Part {
-  if tokens.any(token => token.kind is :doubt) { return doubtful(label, tokens, reference) }
+fn read_piece(label: Str, tokens: [Token], role: Role, reference: Reference) -> Part {
+  if role is :replaced {
+    return Part { written: text_of(label, tokens), reading: :replaced }
+  }
+
+  if role is :maybe_replaced or tokens.any(token => token.kind is :doubt) {
+    return doubtful(label, tokens, reference)
+  }
+
   look_up(label, tokens, reference)
 }
 
@@ -67,7 +74,7 @@ pub fn Label.gives_species(self) -> Bool { @parts.any(part => part.species() is 
 
 pub fn Part.is_unresolved(self) -> Bool {
   match @reading {
-    :named(:species(_)) => false
+    :named(:species(_)) | :replaced => false
     :named(:ambiguous(_) | :unknown) | :doubtful(_) => true
   }
 }
@@ -76,7 +83,7 @@ pub fn Part.is_unresolved(self) -> Bool {
 pub fn Part.candidates(self) -> List<SpeciesId> {
   match @reading {
     :named(:ambiguous(ids)) | :doubtful(ids) => ids
-    :named(:species(_) | :unknown) => []
+    :named(:species(_) | :unknown) | :replaced => []
   }
 }
 

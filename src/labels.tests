@@ -34,6 +34,7 @@ fn describe(reading: Reading, reference: Reference) -> Text {
     :named(:species(id)) => reference.species[id].name
     :named(:ambiguous(ids)) => "ambiguous{names_of(ids, reference)}"
     :named(:unknown) => "unknown"
+    :replaced => "replaced"
     :doubtful(ids) => "doubtful{names_of(ids, reference)}"
   }
 }
@@ -81,6 +82,17 @@ test parts_of {
   "Monazite-(Ce?)"                       => "Monazite-(Ce?) = doubtful"
   "cf. Fahlore-(Silver)"                 => "cf. Fahlore-(Silver) = doubtful"
   "Fahlore-(Fe) Galena?"                 => "Fahlore-(Fe) Galena? = doubtful"
+
+  // One part is replaced, and the rest are doubtful until "with", "on" or "in".
+  "Quartz PS.AFTER Galena or Pyrite?"    => "Quartz = Quartz | Galena or Pyrite? = replaced"
+  "Pseudomorph after cone in cone"       => "cone in cone = replaced"
+  "after Galena after Pyrite"            => "Galena = replaced | Pyrite = replaced"
+  "after a, b & Pyrite in c, Galena"     => "a = replaced | b = doubtful | Pyrite = doubtful Pyrite | c = unknown | Galena = Galena"
+  "after a (on b), Galena"               => "a (on b) = replaced | Galena = doubtful Galena"
+  "Quartz after, on Galena"              => "Quartz = Quartz | Galena = replaced"
+  "Quartz after"                         => "Quartz = Quartz"
+  "ps. after"                            => "ps. after = unknown"
+  "Quartz pseudomorph"                   => "Quartz pseudomorph = unknown"
 }
 
 test "names that differ only in the spaces around a mark keep their own meanings" {

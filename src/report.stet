@@ -27,7 +27,10 @@ pub fn write(collection: Collection, depth: Int, top: Int, reads_labels: Bool = 
     holdings.by_species(collection),
   ]
 
-  if reads_labels { sections.push(label_sections.read_in_parts(collection, top)) }
+  if reads_labels {
+    sections.push(label_sections.read_in_parts(collection, top))
+    sections.push(label_sections.replaced(collection, top))
+  }
 
   sections.append([
     unresolved.names(collection, top),

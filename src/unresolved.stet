@@ -22,24 +22,27 @@ pub fn names(collection: Collection, top: Int) -> Text {
   layout.section("Unresolved names", body)
 }
 
-fn name_queries(collection: Collection) -> Map<Text, Listing<Part>> {
-  // Each part of a label gives a species or is listed with its specimen.
+// A wording that's doubtful on only some of its labels has a row for each reason.
+fn row_key(part: Part) -> (Text, Bool) { (name_key(part.written), part.reading is :doubtful(_)) }
+
+fn name_queries(collection: Collection) -> Map<(Text, Bool), Listing<Part>> {
+  // Each part of a label gives a species, has been replaced, or is listed here with its specimen.
   claim every at, specimen in collection.specimens {
     every part in specimen.parts() {
-      part.reading is :named(:species(_)) or is_listed(result, name_key(part.written), at)
+      part.reading is :named(:species(_)) | :replaced or is_listed(result, row_key(part), at)
     }
   }
 
   listings.gather(
     collection.specimens,
     specimen => specimen.parts().filter(part => part.is_unresolved()),
-    part => name_key(part.written),
+    part => row_key(part),
   )
 }
 
 fn name_problem(collection: Collection, reading: Reading, top: Int) -> Text {
   match reading {
-    :named(:species(_)) => panic("a name that resolves has no query")
+    :named(:species(_)) | :replaced => panic("only an unresolved name has a query")
     :named(:unknown) => "not in the reference list"
     :named(:ambiguous([])) => "a group, with no species listed"
     :named(:ambiguous([only])) => "a group, which includes {collection.species_name(only)}"

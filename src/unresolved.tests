@@ -47,3 +47,11 @@ test "a doubtful part is listed as it's written, and stars what it could be" {
   expect collection.listed().map(id => collection.hedged_name(id))
     == ["Galena*", "Gold", "Pyrite*", "Quartz", "Sphalerite*"]
 }
+
+test "a wording has a row for each reason that it's unresolved" {
+  rows = "1,Glance,\n2,Gold after Mud & glance,\n3,Glance; after Mud & Glance,"
+  expect rows_of(names(collection_of(rows, reads_labels: true), 2)) == [
+    "Glance 2 ambiguous: Galena, Sphalerite; see 1, 3",
+    "glance 2 doubtful: Galena, Sphalerite; see 2, 3",
+  ]
+}
