@@ -2,8 +2,9 @@
 import unicode
 import ./reference { Reference, Resolution }
 
-// `start` and `end` are offsets in the label. A bracket is outside the pair that it belongs to.
-pub data Token { start: Int, end: Int, kind: Kind, in_brackets: Bool = false }
+// `start` and `end` are offsets in the label. `depth` counts the pairs of brackets around the
+// token, and a bracket is outside its own pair.
+pub data Token { start: Int, end: Int, kind: Kind, depth: Int = 0 }
 
 pub type Kind =
   | name(Resolution)
@@ -14,6 +15,7 @@ pub type Kind =
   | conjunction  // "&" or "and"
   | preposition  // "with", "on" or "in"
   | after        // "after", "pseudomorph after" or "ps. after"
+  | variety      // "var.", with any comma before it
   | doubt        // "?", "cf." or "or"
 
 table kind_of(key: Str) -> Kind {
@@ -23,12 +25,14 @@ table kind_of(key: Str) -> Kind {
   "&" or "and"           => :conjunction
   "with" or "on" or "in" => :preposition
   "after"                => :after
+  "var."                 => :variety
   "?" or "cf." or "or"   => :doubt
   else                   => :word
 }
 
 table kind_of_phrase(first: Str, second: Str) -> Kind? {
   "pseudomorph" or "ps." | "after" => :after
+  ","                    | "var."  => :variety
   _                      | _       => none
 }
 
@@ -49,7 +53,7 @@ fn words_in(text: Str) -> List<Word> {
 }
 
 // These end a word even if no space follows.
-const abbreviations: List<Text> = ["cf.", "ps."]
+const abbreviations: List<Text> = ["cf.", "ps.", "var."]
 
 fn first_word_size(text: Str) -> Int {
   for short in abbreviations {
@@ -138,7 +142,7 @@ fn mark_brackets(take tokens: List<Token>) -> List<Token>? {
   for edit token in tokens {
     if token.kind is :close { depth -= 1 }
     if depth < 0 { return none }
-    token.in_brackets = depth > 0
+    token.depth = depth
     if token.kind is :open { depth += 1 }
   }
 
@@ -148,13 +152,13 @@ fn mark_brackets(take tokens: List<Token>) -> List<Token>? {
 // Brackets after a hyphen, as in "Monazite-(La)", and all that's in them are just more words of the
 // name. Only doubt keeps its meaning there.
 fn join_suffixes(label: Str, take tokens: List<Token>) -> List<Token> {
-  var in_suffix = false
+  var suffix_depth: Int? = none
   for edit token in tokens {
-    if not token.in_brackets and token.kind is not :close {
-      in_suffix = token.kind is :open and label[..token.start].trim_end().ends_with("-")
-    }
-
-    if in_suffix and token.kind is not :doubt { token.kind = :word }
+    opens_suffix = token.kind is :open and label[..token.start].trim_end().ends_with("-")
+    if opens_suffix and suffix_depth is none { suffix_depth = token.depth }
+    if suffix_depth is none { continue }
+    if token.kind is :close and suffix_depth == token.depth { suffix_depth = none }
+    if token.kind is not :doubt { token.kind = :word }
   }
 
   tokens

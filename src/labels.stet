@@ -1,5 +1,5 @@
 // Says what a label means. A label is what stands between semicolons in the catalog.
-import ./label_pieces { Role, divide }
+import ./label_pieces { Pair, Role, divide, shape_of }
 import ./label_tokens { NameIndex, Token, tokens_in }
 import ./reference { Reference, Resolution, SpeciesId }
 
@@ -20,24 +20,47 @@ pub fn read(written: Str, reference: Reference, mode: Mode) -> Label {
   whole = reference.resolve(written)
   is_listed = whole is not :unknown
   if not is_listed and mode is :in_parts(names) and tokens_in(written, names) is some(tokens) {
-    parts = divide(tokens)
-      .map(piece => read_piece(written, tokens[piece.start..piece.end], piece.role, reference))
+    parts = divide(tokens).flat_map(piece => {
+      read_piece(written, tokens[piece.start..piece.end], piece.role, reference)
+    })
+
     if not parts.is_empty() { return Label { written, is_listed, parts } }
   }
 
   Label { written, is_listed, parts: [Part { written, reading: :named(whole) }] }
 }
 
-fn read_piece(label: Str, tokens: [Token], role: Role, reference: Reference) -> Part {
+fn read_piece(label: Str, tokens: [Token], role: Role, reference: Reference) -> List<Part> {
   if role is :replaced {
-    return Part { written: text_of(label, tokens), reading: :replaced }
+    return [Part { written: text_of(label, tokens), reading: :replaced }]
   }
 
   if role is :maybe_replaced or tokens.any(token => token.kind is :doubt) {
-    return doubtful(label, tokens, reference)
+    return [doubtful(label, tokens, reference)]
   }
 
-  look_up(label, tokens, reference)
+  match shape_of(tokens) {
+    :single => [look_up(label, tokens, reference)]
+    :pair(pair) => read_pair(label, tokens, pair, reference)
+    :several => [doubtful(label, tokens, reference)]
+  }
+}
+
+fn read_pair(label: Str, tokens: [Token], pair: Pair, reference: Reference) -> List<Part> {
+  first = resolve(label, pair.first, reference)
+  second = resolve(label, pair.second, reference)
+  if pair.is_variety and second is :unknown {
+    return [look_up(label, pair.first, reference), look_up(label, pair.second, reference)]
+  }
+
+  id = agreed_species(first, second) else return [doubtful(label, tokens, reference)]
+  [Part { written: text_of(label, tokens), reading: :named(:species(id)) }]
+}
+
+fn agreed_species(first: Resolution, second: Resolution) -> SpeciesId? {
+  if first is :species(id) and second.candidates().has(id) { return id }
+  if second is :species(id) and first.candidates().has(id) { return id }
+  none
 }
 
 // Its names are whatever stands between its marks and joining words.

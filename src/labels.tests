@@ -93,6 +93,33 @@ test parts_of {
   "Quartz after"                         => "Quartz = Quartz"
   "ps. after"                            => "ps. after = unknown"
   "Quartz pseudomorph"                   => "Quartz pseudomorph = unknown"
+
+  // Two names count if one is a species that the other allows.
+  "Quartz,VAR.Amethyst"                  => "Quartz,VAR.Amethyst = Quartz"
+  "Smithsonite(Calamine)"                => "Smithsonite(Calamine) = Smithsonite"
+  "Garnet ( var. Almandine )"            => "Garnet ( var. Almandine ) = Almandine"
+  "Monazite (Monazite-(Ce))"             => "Monazite (Monazite-(Ce)) = Monazite-(Ce)"
+  "Proustite var. Silver, ruby"          => "Proustite var. Silver, ruby = Proustite"
+
+  // An unlisted variety leaves each name to itself.
+  "Calamine (var. dry, pale)"            => "Calamine = ambiguous Smithsonite Hemimorphite | dry, pale = unknown"
+  "Galena var. Ore-(Ag)"                 => "Galena = Galena | Ore-(Ag) = unknown"
+
+  // Any other pair is doubtful, and so are three names.
+  "Quartz var. Calcite"                  => "Quartz var. Calcite = doubtful Quartz Calcite"
+  "Mud var. Amethyst"                    => "Mud var. Amethyst = doubtful Quartz"
+  "Garnet (Garnet)"                      => "Garnet (Garnet) = doubtful Almandine"
+  "Pyrite var. Limonite"                 => "Pyrite var. Limonite = doubtful Pyrite"
+  "Quartz (with Calcite)"                => "Quartz (with Calcite) = doubtful Quartz Calcite"
+  "Mud (Fahlore-(Silver))"               => "Mud (Fahlore-(Silver)) = doubtful"
+  "Quartz var. Calcite (twin)"           => "Quartz var. Calcite (twin) = doubtful Quartz Calcite"
+
+  // These aren't pairs.
+  "(Quartz)"                             => "(Quartz) = unknown"
+  "var. Amethyst"                        => "var. Amethyst = unknown"
+  "Quartz var."                          => "Quartz var. = unknown"
+  "Quartz ()"                            => "Quartz () = unknown"
+  "Quartz (Amethyst) twin"               => "Quartz (Amethyst) twin = unknown"
 }
 
 test "names that differ only in the spaces around a mark keep their own meanings" {
