@@ -15,7 +15,9 @@ pub data Specimen {
   origin: Origin,
 }
 
-pub fn Specimen.parts(self) -> List<Part> { @labels.flat_map(label => label.parts) }
+pub fn Specimen.parts_where(self, is_wanted: pure fn(Part) -> Bool) -> List<Part> {
+  @labels.flat_map(label => label.parts.filter(part => is_wanted(part)))
+}
 
 pub fn Specimen.has_unresolved_name(self) -> Bool {
   @labels.any(label => label.parts.any(part => part.is_unresolved()))

@@ -73,7 +73,9 @@ fn classes_of(specimen: Specimen, class_of: [ClassId]) -> List<ClassId> {
 
 // The species that a specimen's unresolved names could mean, apart from those it's known to bear.
 fn other_candidates(specimen: Specimen) -> List<SpeciesId> {
-  specimen.parts().flat_map(part => part.candidates()).filter(id => not specimen.species.has(id))
+  specimen.labels
+    .flat_map(label => label.parts.flat_map(part => part.candidates()))
+    .filter(id => not specimen.species.has(id))
 }
 
 // Whether the collection may have more of a species than was counted, under an unresolved name.

@@ -36,14 +36,16 @@ pub fn replaced(collection: Collection, top: Int) -> Text {
 fn replaced_parts(collection: Collection) -> Map<Text, Listing<Part>> {
   // Each replaced part is listed with its specimen.
   claim every at, specimen in collection.specimens {
-    every part in specimen.parts() {
-      if part.reading is :replaced { is_listed(result, name_key(part.written), at) }
+    every label in specimen.labels {
+      every part in label.parts {
+        if part.reading is :replaced { is_listed(result, name_key(part.written), at) }
+      }
     }
   }
 
   listings.gather(
     collection.specimens,
-    specimen => specimen.parts().filter(part => part.reading is :replaced),
+    specimen => specimen.parts_where(part => part.reading is :replaced),
     part => name_key(part.written),
   )
 }

@@ -16,7 +16,7 @@ pub fn names(collection: Collection, top: Int) -> Text {
     collection,
     top,
     part => part.written,
-    part => { name_problem(collection, part.reading, top) },
+    part => name_problem(collection, part.reading, top),
   )
 
   layout.section("Unresolved names", body)
@@ -28,14 +28,16 @@ fn row_key(part: Part) -> (Text, Bool) { (name_key(part.written), part.reading i
 fn name_queries(collection: Collection) -> Map<(Text, Bool), Listing<Part>> {
   // Each part of a label gives a species, has been replaced, or is listed here with its specimen.
   claim every at, specimen in collection.specimens {
-    every part in specimen.parts() {
-      part.reading is :named(:species(_)) | :replaced or is_listed(result, row_key(part), at)
+    every label in specimen.labels {
+      every part in label.parts {
+        part.reading is :named(:species(_)) | :replaced or is_listed(result, row_key(part), at)
+      }
     }
   }
 
   listings.gather(
     collection.specimens,
-    specimen => specimen.parts().filter(part => part.is_unresolved()),
+    specimen => specimen.parts_where(part => part.is_unresolved()),
     part => row_key(part),
   )
 }
@@ -64,9 +66,7 @@ pub fn localities(collection: Collection, top: Int) -> Text {
     collection,
     top,
     locality => locality,
-    locality => {
-      locality_problem(collection, collection.places.locate(locality), top)
-    },
+    locality => locality_problem(collection, collection.places.locate(locality), top),
   )
 
   layout.section("Unresolved localities", body)
