@@ -1,5 +1,5 @@
 // Divides a label's tokens into the stretches that are read one at a time.
-import ./label_tokens { Token }
+import ./label_tokens { Kind, Token }
 
 // `start` and `end` are positions among the tokens.
 pub data Piece { start: Int, end: Int, role: Role }
@@ -10,9 +10,67 @@ fn divides(token: Token) -> Bool {
   token.depth == 0 and token.kind is :comma | :conjunction | :preposition | :after
 }
 
+spec fn is_outside_brackets(tokens: [Token], at: Int, kind: Kind) -> Bool {
+  tokens.get(at) is some(token) and token.depth == 0 and token.kind == kind
+}
+
+spec fn is_divider(tokens: [Token], at: Int) -> Bool {
+  is_outside_brackets(tokens, at, :comma)
+    or is_outside_brackets(tokens, at, :conjunction)
+    or is_outside_brackets(tokens, at, :preposition)
+    or is_outside_brackets(tokens, at, :after)
+}
+
+// Whether there's an "after" before `start`, with only dividers since.
+spec fn directly_follows_after(tokens: [Token], start: Int) -> Bool {
+  any at in 0..start {
+    is_outside_brackets(tokens, at, :after)
+      and every later in at..start { is_divider(tokens, later) }
+  }
+}
+
+// Whether there's an "after" before `start`, with no "with", "on" or "in" since.
+spec fn is_in_reach_of_after(tokens: [Token], start: Int) -> Bool {
+  any at in 0..start {
+    is_outside_brackets(tokens, at, :after)
+      and every later in at..start { not is_outside_brackets(tokens, later, :preposition) }
+  }
+}
+
+spec fn Piece.is_between_dividers(self, tokens: [Token]) -> Bool {
+  0 <= @start < @end <= tokens.size
+    and (@start == 0 or is_divider(tokens, @start - 1))
+    and (@end == tokens.size or is_divider(tokens, @end))
+    and every at in @start..@end { not is_divider(tokens, at) }
+}
+
+spec fn Role.suits(self, tokens: [Token], start: Int) -> Bool {
+  (self is :replaced) == directly_follows_after(tokens, start)
+    and not (self is :present and is_in_reach_of_after(tokens, start))
+}
+
 pub fn divide(tokens: [Token]) -> List<Piece> {
+  // The pieces are what's between the dividers, and no other token is left out.
+  claim every piece in result { piece.is_between_dividers(tokens) }
+  claim every at in 0..tokens.size {
+    is_divider(tokens, at) or any piece in result { piece.start <= at < piece.end }
+  }
+
+  // What follows "after" is replaced, and nothing is present again until "with", "on" or "in".
+  claim every piece in result { piece.role.suits(tokens, piece.start) }
+
   var pieces = List<Piece>(), start = 0, role = Role.present
   for at, token in tokens {
+    invariant 0 <= start <= at and (start == 0 or is_divider(tokens, start - 1))
+    invariant every each in start..at { not is_divider(tokens, each) }
+    invariant every each in 0..start {
+      is_divider(tokens, each) or any piece in pieces { piece.start <= each < piece.end }
+    }
+
+    invariant every piece in pieces { piece.is_between_dividers(tokens) }
+    invariant every piece in pieces { piece.role.suits(tokens, piece.start) }
+    invariant role.suits(tokens, start)
+
     if not divides(token) { continue }
     if start < at {
       pieces.push(Piece { start, end: at, role })

@@ -17,20 +17,64 @@ pub data Part { written: Text, reading: Reading }
 pub type Reading = named(Resolution) | doubtful(List<SpeciesId>) | replaced
 
 pub fn read(written: Str, reference: Reference, mode: Mode) -> Label {
+  // A listed label is one name in either mode, and so is any label that isn't read in parts.
+  claim if mode is :whole or reference.resolve(written) is not :unknown {
+    result.parts == [Part { written, reading: :named(reference.resolve(written)) }]
+  }
+
+  // No label is lost. It has the parts of its tokens if there are any, and otherwise it's unknown.
+  claim if reference.resolve(written) is :unknown and mode is :in_parts(names) {
+    if tokens_in(written, names) is some(tokens) and not divide(tokens).is_empty() {
+      result.parts == parts_in(written, tokens, reference)
+    } else {
+      result.parts == [Part { written, reading: :named(:unknown) }]
+    }
+  }
+
   whole = reference.resolve(written)
   is_listed = whole is not :unknown
   if not is_listed and mode is :in_parts(names) and tokens_in(written, names) is some(tokens) {
-    parts = divide(tokens).flat_map(piece => {
-      read_piece(written, tokens[piece.start..piece.end], piece.role, reference)
-    })
-
+    parts = parts_in(written, tokens, reference)
     if not parts.is_empty() { return Label { written, is_listed, parts } }
   }
 
   Label { written, is_listed, parts: [Part { written, reading: :named(whole) }] }
 }
 
+fn parts_in(label: Str, tokens: [Token], reference: Reference) -> List<Part> {
+  // Every piece is read, and the label has no other parts.
+  claim result.is_empty() == divide(tokens).is_empty()
+  claim every part: Part {
+    result.has(part) == any piece in divide(tokens) {
+      read_piece(label, tokens[piece.start..piece.end], piece.role, reference).has(part)
+    }
+  }
+
+  divide(tokens).flat_map(piece => {
+    read_piece(label, tokens[piece.start..piece.end], piece.role, reference)
+  })
+}
+
 fn read_piece(label: Str, tokens: [Token], role: Role, reference: Reference) -> List<Part> {
+  // Nothing that's in doubt, or that may have been replaced, is taken for a species.
+  claim every part in result {
+    if role is :replaced {
+      part.reading is :replaced
+    } else if role is :maybe_replaced or any token in tokens { token.kind is :doubt } {
+      part.reading is :doubtful(_)
+    } else {
+      part.reading is not :replaced
+    }
+  }
+
+  // The piece is kept as it's written, unless it's a variety's two names, which are both kept.
+  claim (result is [only] and only.written == text_of(label, tokens))
+    or (shape_of(tokens) is :pair(pair)
+      and pair.is_variety
+      and result is [first, second]
+      and first.written == text_of(label, pair.first)
+      and second.written == text_of(label, pair.second))
+
   if role is :replaced {
     return [Part { written: text_of(label, tokens), reading: :replaced }]
   }
@@ -58,6 +102,14 @@ fn read_pair(label: Str, tokens: [Token], pair: Pair, reference: Reference) -> L
 }
 
 fn agreed_species(first: Resolution, second: Resolution) -> SpeciesId? {
+  // Both names allow the species, and one of them leaves no choice.
+  claim every id: SpeciesId {
+    (result == id)
+      == ([first, second].has(:species(id)) and every name in [first, second] {
+        name == :species(id) or (name is :ambiguous(ids) and ids.has(id))
+      })
+  }
+
   if first is :species(id) and second.candidates().has(id) { return id }
   if second is :species(id) and first.candidates().has(id) { return id }
   none
