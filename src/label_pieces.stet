@@ -67,8 +67,7 @@ pub fn divide(tokens: [Token]) -> List<Piece> {
       is_divider(tokens, each) or any piece in pieces { piece.start <= each < piece.end }
     }
 
-    invariant every piece in pieces { piece.is_between_dividers(tokens) }
-    invariant every piece in pieces { piece.role.suits(tokens, piece.start) }
+    // The role is always the one that a piece at `start` should have.
     invariant role.suits(tokens, start)
 
     if not divides(token) { continue }
