@@ -131,3 +131,50 @@ test "a bracket in a listed name never lets the label divide inside brackets" {
   label = each("Ore (a, Galena, b)", "(a, Galena, ore)", "Ore (a on Galena")
   expect parts_with(label, "Ore (a,synonym,,Pyrite\nore),synonym,,Pyrite") == "{label} = unknown"
 }
+
+table Scrap   | text: Str {
+  quartz      | "Quartz"
+  amethyst    | "Amethyst"
+  calamine    | "Calamine"
+  silver      | "Silver"
+  ruby        | "ruby"
+  hyphen      | "Monazite-"
+  accent      | "Åkermanite"
+  comma       | ","
+  on          | "on"
+  after       | "after"
+  pseudomorph | "ps."
+  variety     | "var."
+  query       | "?"
+  open        | "("
+  close       | ")"
+  bracketed   | "( Quartz )"
+}
+
+type Scraps = List<Scrap> where it.size <= 10
+
+test "any jumble of words keeps all its names, whatever its case and spacing" (scraps: Scraps) {
+  reference = Reference.read(species_list)
+  mode = Mode.of(true, reference)
+  label = scraps.map(scrap => scrap.text).join(" ")
+  parts = read(label, reference, mode).parts
+  for word in ["Quartz", "Amethyst", "Calamine", "Silver", "ruby", "Monazite-", "Åkermanite", "?"] {
+    expect parts.sum(part => part.written.count(word)) == label.count(word)
+  }
+
+  var cramped = label.upper_ascii().replace(". ", ".")
+  for mark in [",", "?", "(", ")"] {
+    cramped = cramped.replace(" {mark}", mark).replace("{mark} ", mark)
+  }
+
+  expect read(cramped, reference, mode).parts.map(part => part.reading)
+    == parts.map(part => part.reading)
+}
+
+test "listing a label cures it, alone or inside a longer one" {
+  name = each("Galena?", "Galena or Quartz", "Galena after Quartz", "Galena (Quartz)", "var. Ore")
+  listing = "{name},synonym,,Pyrite"
+  expect parts_with(name, listing) == "{name} = Pyrite"
+  expect parts_with("Silver, {name} & Calcite", listing)
+    == "Silver = Silver | {name} = Pyrite | Calcite = Calcite"
+}
