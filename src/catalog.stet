@@ -59,16 +59,20 @@ fn specimens_of(
 
   records = merge_rows(entries)
   entries = []  // A large catalog's rows are freed before its specimens are built.
-  records.map((number, record) => {
+  var specimens = List<Specimen>()
+  specimens.reserve(records.size)
+  spec numbers = records.keys()
+  for number, record in take records {
+    // The specimens so far have the first records' numbers.
+    invariant specimens.map(specimen => specimen.number) == numbers.first_items(specimens.size)
+
     own = record.names.map(name => labels.read(name, reference, mode))
-    Specimen {
-      number,
-      record,
-      species: labels.species_in(own),
-      labels: own,
-      origin: record.origin(places),
-    }
-  })
+    species = labels.species_in(own)
+    origin = record.origin(places)
+    specimens.push(Specimen { number, record, labels: own, species, origin })
+  }
+
+  specimens
 }
 
 fn read_entries(text: Str) -> List<Entry> {
