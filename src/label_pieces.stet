@@ -63,6 +63,8 @@ pub fn divide(tokens: [Token]) -> List<Piece> {
   for at, token in tokens {
     invariant 0 <= start <= at and (start == 0 or is_divider(tokens, start - 1))
     invariant every each in start..at { not is_divider(tokens, each) }
+
+    // No token before `start` has been lost.
     invariant every each in 0..start {
       is_divider(tokens, each) or any piece in pieces { piece.start <= each < piece.end }
     }
