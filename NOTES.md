@@ -1,17 +1,12 @@
 # Notes
 
 ## Open questions
-These are all about `--read-labels`.
-- **What if one wording is doubtful on one label and not on another?** `Calamine` is ambiguous alone,
-  and doubtful in `Quartz after Calcite and Calamine`. Here it has a row in "Unresolved names" for
-  each reason, so that no specimen is given the wrong one.
-- **Is `Silver,ruby` the listed `Silver, ruby`?** Here it is, since spacing doesn't matter and cutting
-  it would count silver. Without the option it's still unknown. If such spellings are both listed,
-  with different meanings, each has its own, and a third is unknown.
-- **What of three names, as in `Quartz var. Amethyst (twinned)`?** They could be paired in two ways, so
-  here the part is doubtful, even if all three agree.
-- **Is the quartz in `Goethite after on Quartz` replaced?** Here it is. Empty parts are ignored, so
-  it's the part that follows `after`.
+Both are about `--classes`.
+- **Does a specimen in two joined classes count once or twice in `(other classes)`?** The ticket asks
+  for "the joined classes' totals", which could mean adding up their rows. That would break rule 1, so
+  here it counts once, in the row and in each region. The number can be less than the rows' sum.
+- **What if my rules name a class `(other classes)`?** Such rules were always accepted, so here it's a
+  class like any other. If it's kept, two rows have that name, and the later is the joined one.
 
 ## Rules that must always hold
 1. A specimen counts once in every total of specimens, however many minerals or rows it has.
@@ -26,6 +21,10 @@ These are all about `--read-labels`.
 8. A doubtful or replaced mineral never puts a specimen under a species.
 9. A label that's listed whole means the same with `--read-labels` as without it.
 10. Every part of a label is counted, or is listed as unresolved or as replaced.
+11. Every class in my rules has its own row in "Holdings by class" or is named under "Other classes",
+    and never both.
+12. A kept class has the same numbers with `--classes` as without it.
+13. `--classes` changes nothing outside "Holdings by class" and "Specimens by class and region".
 
 ## Other rules
 - Without `--read-labels`, a label is looked up whole. `Calcite?` and `Quartz var. Amethyst` are then
@@ -38,6 +37,12 @@ These are all about `--read-labels`.
     `Quartz (with Calcite)` could mean either, and `Massive Galena?` is just `doubtful`.
   - A part with one `var.` or one pair of brackets that isn't a pair of names, such as `(Quartz)`,
     `Quartz var.` or `Quartz (Amethyst) crystals`, is looked up whole.
+  - A part with three names, as in `Quartz var. Amethyst (twinned)`, is doubtful, even if all agree.
+  - Empty parts are ignored, so the quartz in `Goethite after on Quartz` is replaced.
+  - `Silver,ruby` is the listed `Silver, ruby`, though without the option it's unknown. If such
+    spellings are both listed, with different meanings, each has its own, and a third is unknown.
+  - A wording has a row in "Unresolved names" for each reason. So `Calamine` has two if it's ambiguous
+    alone, and doubtful in `Quartz after Calcite and Calamine`.
 - A species' name that's also listed as an old name of another species is ambiguous.
 - Rows with the same catalog number are one specimen. The report lists those numbers, in case one was
   given out twice.
@@ -76,6 +81,8 @@ These are all about `--read-labels`.
 - A group in a rule matches atoms that are written side by side with those counts, so `SO4` isn't
   found in `S2O8`. A vacancy, or a bracket around several atoms, keeps its neighbors apart.
 - A rule below `otherwise` is a mistake, unless it names a species that has no formula.
+- `--classes` ranks by all of a class's specimens, even those with no place. A class with none still
+  counts as one of my classes, and is kept if there's room.
 - A locality is matched from its largest part inward, and the specimen counts at the last part that
   matched. If the largest part is unknown, the specimen has no place.
 - If a name belongs to a place and to one inside it, as New York does, it means the outer one.
