@@ -16,7 +16,8 @@ const species = """
   Glance,old name,,Galena; Sphalerite
   """
 
-const rules = "Sulfides: has S\nOxides: has O"
+const two_classes = "Sulfides: has S\nOxides: has O"
+pub const four_classes = "Lead: has Pb\nIron: has Fe\nZinc: may have Zn\nOxides: has O"
 const outline = "Europe\n  England\n    Cornwall\n  Spain\nAmerica\n  Peru\n  Chile"
 
 // A collection with these rows in its catalog, and the small lists above.
@@ -25,6 +26,7 @@ pub fn collection_of(
   hierarchy: Str = outline,
   more_species: Str = "",
   reads_labels: Bool = false,
+  rules: Str = two_classes,
 ) -> Collection {
   reference = Reference.read("{species}\n{more_species}")
   places = Places.read(hierarchy)

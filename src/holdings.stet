@@ -1,4 +1,5 @@
 // The report's totals, and its holdings by class and by species.
+import ./class_headings { Headings }
 import ./collection { Collection }
 import ./layout { count, numbers, words }
 import ./tally
@@ -20,21 +21,22 @@ pub fn overview(collection: Collection) -> Text {
   layout.section("Mineral collection profile", layout.totals(rows))
 }
 
-pub fn by_class(collection: Collection) -> Text {
+pub fn by_class(collection: Collection, headings: Headings) -> Text {
   species = collection.listed()
-  listed = tally.count(species, id => [collection.class_of[id]])
-  held = tally.count(species.filter(id => collection.is_held(id)), id => [collection.class_of[id]])
+  held_species = species.filter(id => collection.is_held(id))
+  listed = tally.count(species, id => [headings.for_class(collection.class_of[id])])
+  held = tally.count(held_species, id => [headings.for_class(collection.class_of[id])])
 
   var rows = List<List<Text>>()
-  for class, name in collection.classes.names {
-    if class == collection.classes.unclassified() and listed.of(class) == 0 { continue }
+  for heading in headings.all {
+    if heading == :own(collection.classes.unclassified()) and listed.of(heading) == 0 { continue }
     rows.push([
-      name,
-      count(collection.by_class.of(class)),
-      count(held.of(class)),
-      count(listed.of(class)),
-      layout.percent(held.of(class), listed.of(class)),
-      layout.bar(held.of(class), listed.of(class)),
+      heading.title(collection),
+      count(headings.specimens_under(heading, collection)),
+      count(held.of(heading)),
+      count(listed.of(heading)),
+      layout.percent(held.of(heading), listed.of(heading)),
+      layout.bar(held.of(heading), listed.of(heading)),
     ])
   }
 
@@ -46,7 +48,9 @@ pub fn by_class(collection: Collection) -> Text {
     numbers("Coverage"),
     words(""),
   ]
-  note = "A specimen counts once in each class that it has a species of.\n"
+  var note = "A specimen counts once in each class that it has a species of.\n"
+  others = headings.joined.map(class => collection.classes.names[class])
+  if not others.is_empty() { note.add("Other classes: {others.join(", ")}\n") }
   layout.section("Holdings by class", layout.table_of(columns, rows) + note)
 }
 

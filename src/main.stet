@@ -19,6 +19,7 @@ data Options {
   rules: cli.File,      // the rules that give each species a class
   depth: Positive = 2,  // how many levels of places count as regions
   top: Positive = 10,   // how many entries to show in each ranking
+  classes: Positive?,   // keep the N largest classes in the class tables, and join the rest
   read_labels: Bool,    // read labels such as "Calcite on Fluorite" in parts
 }
 
@@ -57,7 +58,8 @@ fn run(options: Options) {
   specimens = load(options.catalog, text => catalog.read(text, reference, places, mode))
 
   collection = Collection.new(reference, classes, places, specimens)
-  profile = report.write(collection, options.depth, options.top, options.read_labels)
+  profile =
+    report.write(collection, options.depth, options.top, options.read_labels, options.classes)
   io.with_stdout(printer => printer(profile)) catch e {
     fail Refusal { exit_code: output_lost_code, messages: ["the report is incomplete: {e.text()}"] }
   }

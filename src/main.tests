@@ -61,6 +61,16 @@ test "a file that can't be read, or a wrong command line, exits with 2" with sce
   })
 }
 
+test "--classes refuses what --top refuses, in the same words" with scenarios {
+  with_example(() => {
+    value = each("0", "-1", "1.5", "two", "99999999999999999999", "")
+    refusal = run_command("catalog.csv {lists} --top {value}").stderr.lines()[0]
+    outcome = run_command("catalog.csv {lists} --classes {value}")
+    expect outcome.exit_code == 2 and outcome.stdout == ""
+    expect outcome.stderr.lines()[0] == refusal.replace("--top", "--classes")
+  })
+}
+
 test "a reader that goes away ends the tool with 141" with scenarios {
   with_example(() => {
     process = start_command("catalog.csv {lists}")

@@ -1,4 +1,5 @@
 // Puts the report's sections together.
+import ./class_headings { Headings }
 import ./collection { Collection }
 import ./element_holdings
 import ./gaps
@@ -8,11 +9,18 @@ import ./regions { Regions }
 import ./standouts
 import ./unresolved
 
-pub fn write(collection: Collection, depth: Int, top: Int, reads_labels: Bool = false) -> Text {
+pub fn write(
+  collection: Collection,
+  depth: Int,
+  top: Int,
+  reads_labels: Bool = false,
+  class_limit: Int? = none,
+) -> Text {
   counts = Regions.of(collection, depth)
+  headings = Headings.of(collection, class_limit)
   var sections: List<Text> = [
     holdings.overview(collection),
-    holdings.by_class(collection),
+    holdings.by_class(collection, headings),
     regions.by_region(collection, counts),
     regions.by_class_and_region(collection, counts),
     standouts.richest_places(collection, top),
