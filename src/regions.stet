@@ -1,5 +1,6 @@
 // The report's holdings by region, and by class within each region.
 import ./catalog { Specimen }
+import ./class_headings { Headings }
 import ./classes { ClassId }
 import ./collection { Collection }
 import ./layout { count, numbers, words }
@@ -12,6 +13,7 @@ pub type Regions {
   pub readonly specimens: Tally<PlaceId>,
   pub readonly species: Tally<PlaceId>,
   pub readonly by_class: Tally<(PlaceId, ClassId)>,
+  depth: Int,
 }
 
 pub fn Regions.of(collection: Collection, depth: Int) -> Regions {
@@ -35,6 +37,7 @@ pub fn Regions.of(collection: Collection, depth: Int) -> Regions {
       regions_of(specimen, collection, depth)
         .flat_map(region => specimen.species.map(id => (region, collection.class_of[id])))
     }),
+    depth,
   }
 }
 
@@ -84,13 +87,22 @@ pub fn by_region(collection: Collection, regions: Regions) -> Text {
   layout.section("Holdings by region", layout.table_of(columns, rows))
 }
 
-pub fn by_class_and_region(collection: Collection, regions: Regions) -> Text {
-  classes = collection.held_classes()
+pub fn by_class_and_region(collection: Collection, regions: Regions, headings: Headings) -> Text {
+  shown = headings.all.filter(heading => headings.specimens_under(heading, collection) > 0)
+  others = joined_by_region(collection, headings, regions.depth)
   rows = regions.represented().map(region => {
-    [indented_name(collection, region)]
-      + classes.map(class => count(regions.by_class.of((region, class))))
+    [indented_name(collection, region)] + shown.map(heading => match heading {
+      :own(class) => count(regions.by_class.of((region, class)))
+      :others => count(others.of(region))
+    })
   })
 
-  columns = [words("Region")] + classes.map(class => numbers(collection.classes.names[class]))
+  columns = [words("Region")] + shown.map(heading => numbers(heading.title(collection)))
   layout.section("Specimens by class and region", layout.wide_table(columns, rows))
+}
+
+fn joined_by_region(collection: Collection, headings: Headings, depth: Int) -> Tally<PlaceId> {
+  tally.count(collection.specimens, specimen => {
+    if headings.joins(specimen, collection) { regions_of(specimen, collection, depth) } else { [] }
+  })
 }

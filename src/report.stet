@@ -22,7 +22,7 @@ pub fn write(
     holdings.overview(collection),
     holdings.by_class(collection, headings),
     regions.by_region(collection, counts),
-    regions.by_class_and_region(collection, counts),
+    regions.by_class_and_region(collection, counts, headings),
     standouts.richest_places(collection, top),
     standouts.most_repeated(collection, top),
     standouts.repeats_from_one_place(collection, top),
