@@ -1,0 +1,3 @@
+number,minerals,locality
+M1,Galena,Cumbria
+M2,Quartz,Brazil
