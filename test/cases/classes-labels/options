@@ -1,0 +1,1 @@
+--read-labels --depth 1 --classes 1
