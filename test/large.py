@@ -71,10 +71,16 @@ for number in range(SPECIMENS):
 rng.shuffle(rows)
 write_csv("catalog.csv", [("number", "minerals", "locality")] + rows)
 
-options = "catalog.csv --species species.csv --places places.txt --rules rules.txt".split()
-report = subprocess.run(
-    [os.environ["PROGRAM"], *options], check=True, stdout=subprocess.PIPE, encoding="utf-8"
-).stdout
+
+def profile(*options):
+    files = "catalog.csv --species species.csv --places places.txt --rules rules.txt".split()
+    return subprocess.run(
+        [os.environ["PROGRAM"], *files, *options],
+        check=True, stdout=subprocess.PIPE, encoding="utf-8",
+    ).stdout
+
+
+report = profile()
 
 
 def table(title):
@@ -127,3 +133,15 @@ for number, species, _ in specimens:
         bearers[s].append(number)
 sole = {s: numbers[0] for s, numbers in bearers.items() if len(numbers) == 1}
 assert sole and {s: cells[0] for s, cells in table("Sole examples").items()} == sole
+
+report = profile("--classes", "2")
+sizes = collections.Counter(c for _, species, _ in specimens for c in {class_of[s] for s in species})
+kept = sorted(CLASSES, key=lambda name: -sizes[name])[:2]
+heading_of = {s: name if name in kept else "(other classes)" for s, name in class_of.items()}
+check("Holdings by class", 0, ({heading_of[s] for s in species} for _, species, _ in specimens))
+check("Holdings by class", 1, ({heading_of[s]} for s in held))
+check("Holdings by class", 2, ({name} for name in heading_of.values()))
+check("Specimens by class and region", 2, (
+    set(regions) - {"(no place)"}
+    for _, species, regions in specimens if any(class_of[s] not in kept for s in species)
+))
