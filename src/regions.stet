@@ -102,6 +102,13 @@ pub fn by_class_and_region(collection: Collection, regions: Regions, headings: H
 }
 
 fn joined_by_region(collection: Collection, headings: Headings, depth: Int) -> Tally<PlaceId> {
+  // A specimen counts once in each of its regions, however many joined classes it's in.
+  claim every region: PlaceId {
+    result.of(region) == collection.specimens.count(each => {
+      headings.joins(each, collection) and regions_of(each, collection, depth).has(region)
+    })
+  }
+
   tally.count(collection.specimens, specimen => {
     if headings.joins(specimen, collection) { regions_of(specimen, collection, depth) } else { [] }
   })
