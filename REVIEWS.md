@@ -78,3 +78,75 @@ Places and gaps:
 
 The two open questions in NOTES.md are answered as it says. A kept class named `(other classes)` also
 gives two columns with that title.
+
+## 2027-01-07, a second review, of 45e5de1
+One bug that gives a wrong class with no warning, and one small one. The code hasn't changed since the
+review above, so its two bugs are still open.
+
+I looked where that review didn't: about 35 odd rules, chains and circles of names, localities that
+match in part, names in other alphabets, the line numbers of mistakes, links, and a full disk. In 500
+random collections, the holdings, rankings and gaps stayed the same when the rows were shuffled, doubled,
+put in capitals and relabeled with synonyms joined by `with`. Nothing took over 5 seconds, with 3,000
+places of one name, a chain of 5,000 synonyms, or 400,000 specimens at `--depth 9 --top 1000000`. The
+most memory was 1.7 GB, for 400,000 specimens whose names each lead to a group of 200 species.
+
+### Bugs
+**1. A rule accepts a number before a group, and ignores it.** The rules are:
+
+    Heptahydrates: has SO4 and has 7H2O
+    Dihydrates: has SO4 and has 2H2O
+    Other sulfates: has SO4
+
+The catalog has one specimen of each of these species:
+
+| Species | Formula | Right class | What the program gave |
+|-|-|-|-|
+| Epsomite | `MgSO4·7H2O` | Heptahydrates | Heptahydrates |
+| Gypsum | `CaSO4·2H2O` | Dihydrates | **Heptahydrates** |
+| Kieserite | `MgSO4·H2O` | Other sulfates | **Heptahydrates** |
+
+It exits with 0 and no warning, and shows the other two classes as empty. Gypsum doesn't have `7H2O`, so
+by rule 6 the first line shouldn't decide its class. Refusing the rule would be right too, as
+`has (H2O)7` is refused. Likewise `lacks 7H2O` doesn't fit gypsum, and `has 2S` fits all 13 of the
+example's species that require sulfur.
+
+**2. Case matters in a Turkish name.** README.md says "Case and spacing don't matter in names". The
+places are `Türkiye`, with `Balıkesir`, `Kütahya` and `Kırka` inside it. The localities `BALIKESİR`,
+`Balıkesir, TÜRKİYE` and `KIRKA` are those names in capitals, so they should match, as `KÜTAHYA` does.
+Each is "not in the list of places", its specimen counts under `(no place)`, and Kırka is listed as having
+no specimens. This is mild, since the localities are listed as unresolved, and an owner might call the
+dot an accent.
+
+### For the owner to decide
+I saw each of these. They follow a written rule, or no rule settles them, but each could hurt.
+
+Classes and elements, by the example's rules, with no warning:
+- A charge with its sign first is read as a count. `Pb5(V+5O4)3Cl` is in Halides and `Pb(Cr+6O4)` in
+  Oxides, though `V5+`, `Cr6+` and `Cr⁺⁶` give Phosphates and Sulfates. This spelling could mean two things,
+  but it isn't refused, and NOTES.md doesn't say how it's read.
+- Proportions hide a group. `Pb(Mo,W)O4` is in Sulfates, but `Pb(Mo0.5W0.5)O4`, `Pb(Mo0.5,W0.5)O4`,
+  `Pb(Mo1-xWx)O4` and even `Ba1.00S1.00O4` are in Oxides.
+- `(HREE)PO4`, for heavy rare earths, requires hydrogen. `LREE` is refused.
+- A period typed for a comma, as in `(Mg.Fe)2SiO4`, makes both elements required.
+- The mistyped rules `has SI` and `has Co3` are accepted, and fit nothing.
+
+Labels that count a mineral that isn't there, with `--read-labels`:
+- `Pyrite, replaced by Goethite` and `Azurite, altered to Malachite` count just the mineral that's gone.
+- `Goethite (after Pyrite; Galena; Calcite)` counts just galena, and
+  `Quartz [after Calcite, Fluorite, Baryte]` just fluorite.
+- `Quartz with Copper and Iron stains` counts native copper.
+
+Places:
+- With Wheal Kitty listed in Cornwall, `Wheal Kitty, St Agnes, Cornwall` stops at Cornwall, and Wheal
+  Kitty is listed as having no specimens. With README.md's own `Czechia = Bohemia; Czech Republic`, the same
+  happens to `Příbram, Bohemia, Czech Republic`, though every part of it is listed.
+- If only Elba is listed in Italy, two rows with one number, from `Sicily, Italy` and `Elba, Italy`, put the
+  specimen in Elba. It isn't listed under "Its rows disagree on the place".
+- Gold from the unlisted Sicily, Piedmont and Sardinia is three "Repeats from one place", in Italy.
+- One space too many before `Norway` silently puts it inside `Germany`, on the line above.
+- If two files with byte-order marks are joined, the second mark becomes an unseen part of a name. Then
+  `Japan, Asia` isn't found, and in the rules one class gets two rows.
+
+Printing:
+- A coverage of 96% has a full bar.
+- The "Other classes" line passes a terminal's escape codes through, though the tables replace them.
