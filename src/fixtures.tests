@@ -27,11 +27,12 @@ pub fn collection_of(
   more_species: Str = "",
   reads_labels: Bool = false,
   rules: Str = two_classes,
+  header: Str = "number,minerals,locality",
 ) -> Collection {
   reference = Reference.read("{species}\n{more_species}")
   places = Places.read(hierarchy)
   mode = Mode.of(reads_labels, reference)
-  specimens = catalog.read("number,minerals,locality\n{rows}", reference, places, mode)
+  specimens = catalog.read("{header}\n{rows}", reference, places, mode)
   Collection.new(reference, Classes.read(rules, reference), places, specimens)
 }
 

@@ -26,6 +26,13 @@ test "blank cells and shared numbers are listed" {
   ]
 }
 
+test "a cell that may hide other rows is read as one cell, and its specimen is listed" {
+  rows = "1,Quartz,Peru,\"Big one\n2,Gold,Peru,small\n3,Galena,Peru,3\""
+  collection = collection_of(rows, header: "number,minerals,locality,size")
+  expect collection.specimens.size == 1
+  expect rows_of(entries(collection)) == ["A cell may hide other rows 1 1"]
+}
+
 test "a catalog's control characters never reach the terminal" {
   expect not names(collection_of("\u{1b}[1,\u{1b}[2J,"), 9).has('\u{1b}')
 }
