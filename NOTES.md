@@ -25,6 +25,7 @@ Both are about `--classes`.
     and never both.
 12. A kept class has the same numbers with `--classes` as without it.
 13. `--classes` changes nothing outside "Holdings by class" and "Specimens by class and region".
+14. A specimen whose cell may hide other rows, by README.md's test, is always listed.
 
 ## Other rules
 - Without `--read-labels`, a label is looked up whole. `Calcite?` and `Quartz var. Amethyst` are then
@@ -48,8 +49,7 @@ Both are about `--classes`.
   given out twice.
 - Catalog numbers are compared exactly, apart from spacing. A row with no number is a mistake.
 - A bare ditto mark (`"`) in a CSV file is a mistake, since with another quote it would hide rows.
-- A CSV cell may have several lines. So a quote that opens a cell and is never closed, with an inch
-  mark such as `3"` lower in its column, hides the rows between them.
+- A CSV cell may have several lines, which end in LF or CR LF. A lone CR in a cell doesn't end one.
 - In `refers to`, a species' name means that species, even if it's also an old name of another.
 - A formula on a row that isn't a species is ignored. A species' unreadable formula is a mistake.
 - Interchangeable elements are all optional, even the first. For zinc to be required, `(Zn,Fe)S` is

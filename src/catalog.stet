@@ -5,7 +5,12 @@ import ./places { Location, PlaceId, Places, lies_in }
 import ./reference { Reference, SpeciesId }
 
 // What the catalog says of one specimen, in all the rows that have its number.
-pub data Record { names: List<Text> = [], localities: Set<Text> = Set(), rows: Int = 0 }
+pub data Record {
+  names: List<Text> = [],
+  localities: Set<Text> = Set(),
+  rows: Int = 0,
+  may_hide_rows: Bool = false,
+}
 
 pub data Specimen {
   number: Text,
@@ -26,7 +31,7 @@ pub fn Specimen.has_unresolved_name(self) -> Bool {
 // :conflicting is a specimen whose rows give places that can't all be right.
 pub type Origin = place(PlaceId) | conflicting | unresolved | unrecorded
 
-data Entry { number: Text, names: List<Text>, locality: Text }
+data Entry { number: Text, names: List<Text>, locality: Text, may_hide_rows: Bool }
 
 pub fn read(
   text: Str,
@@ -83,14 +88,15 @@ fn read_entries(text: Str) -> List<Entry> {
       mistakes.push(Mistake { line: row.line, problem: "the specimen has no number" })
     }
 
-    entries.push(Entry { number, names: input.split_names(minerals, ';'), locality })
+    names = input.split_names(minerals, ';')
+    entries.push(Entry { number, names, locality, may_hide_rows: row.may_hide_rows })
   }
 
   input.refuse_any(mistakes)
   entries
 }
 
-// Whether the record has every name and locality in the rows with this number, and nothing else.
+// Whether the record has all that the rows with this number say, and nothing else.
 spec fn Record.gathers(self, number: Text, entries: [Entry]) -> Bool {
   has_names = every name: Text {
     @names.has(name) == any entry in entries { entry.number == number and entry.names.has(name) }
@@ -106,6 +112,7 @@ spec fn Record.gathers(self, number: Text, entries: [Entry]) -> Bool {
     and has_localities
     and @rows == entries.count(entry => entry.number == number)
     and @rows > 0
+    and @may_hide_rows == any entry in entries { entry.number == number and entry.may_hide_rows }
 }
 
 fn merge_rows(entries: [Entry]) -> Map<Text, Record> {
@@ -126,6 +133,7 @@ fn merge_rows(entries: [Entry]) -> Map<Text, Record> {
 
     edit record = records.get_or_insert(entry.number, Record {})
     record.rows += 1
+    if entry.may_hide_rows { record.may_hide_rows = true }
     record.names.extend(entry.names)
     if not entry.locality.is_empty() { record.localities.add(entry.locality) }
   }

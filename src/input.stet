@@ -24,7 +24,7 @@ pub fn split_names(text: Str, separator: Ascii) -> List<Text> {
   text.split(separator).map(name => tidy(name)).filter(name => not name.is_empty())
 }
 
-pub data Row { line: Int, cells: List<Text> }
+pub data Row { line: Int, cells: List<Text>, may_hide_rows: Bool = false }
 
 // Returns the tidied cells of the named columns, in that order, for each row that isn't blank.
 pub fn read_sheet(text: Str, columns: [Str]) -> List<Row> {
@@ -52,7 +52,8 @@ fn read_rows(text: Str, columns: [Str]) -> List<Row> {
       problem = "a lone quote, such as a ditto mark, joins this row to the next"
       mistakes.push(Mistake { line, problem })
     } else {
-      rows.push(Row { line, cells: positions.map(at => tidy(reader.row[at])) })
+      cells = positions.map(at => tidy(reader.row[at]))
+      rows.push(Row { line, cells, may_hide_rows: looks_like_several_rows(reader.row, separator) })
     }
   }
 
@@ -109,6 +110,14 @@ fn has_swallowed_row(row: [Text], separator: Ascii) -> Bool {
   }
 
   false
+}
+
+// Whether two of the row's lines each have enough separators to be a row. It could still be one
+// long cell, so this is only a hint. The row has all of the header's columns.
+fn looks_like_several_rows(row: [Text], separator: Ascii) -> Bool {
+  if not row.any(cell => cell.has('\n')) { return false }
+  mark = "{Char(separator)}"
+  row.join(mark).lines().count(line => line.count(mark) >= row.size - 1) >= 2
 }
 
 // Returns each line that isn't blank or a comment, with its number. A lone CR ends a line too.

@@ -49,7 +49,7 @@ test "a ditto mark that pairs with any other quote is refused" {
 
 test "a cell that begins and ends with a line break isn't a ditto mark" {
   expect read_sheet("a,b,c\n1,x,\"\nCornwall, England, Europe\n\"", ["c"])
-    == [Row { line: 2, cells: ["Cornwall, England, Europe"] }]
+    == [Row { line: 2, cells: ["Cornwall, England, Europe"], may_hide_rows: true }]
 }
 
 type Few = Int where 0 <= it <= 3

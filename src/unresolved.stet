@@ -122,6 +122,7 @@ table Oddity   | title: Str {
   no_locality  | "No locality is given"
   several_rows | "Several rows have one number"
   conflicting  | "Its rows disagree on the place"
+  hidden_rows  | "A cell may hide other rows"
 }
 
 fn Oddity.applies_to(self, specimen: Specimen) -> Bool {
@@ -130,19 +131,24 @@ fn Oddity.applies_to(self, specimen: Specimen) -> Bool {
     :no_locality => specimen.origin is :unrecorded
     :several_rows => specimen.record.rows > 1
     :conflicting => specimen.origin is :conflicting
+    :hidden_rows => specimen.record.may_hide_rows
   }
+}
+
+fn Oddity.numbers_in(self, specimens: [Specimen]) -> List<Text> {
+  // A specimen whose cell may hide other rows is always listed.
+  claim every specimen in specimens {
+    if self is :hidden_rows and specimen.record.may_hide_rows { result.has(specimen.number) }
+  }
+
+  specimens.filter_map(each => if @applies_to(each) { each.number } else { none })
 }
 
 // These are listed in full, since each one has to be looked up in the catalog.
 pub fn entries(collection: Collection) -> Text {
   var rows = List<List<Text>>()
   for oddity in Oddity.all {
-    found = collection.specimens.filter_map(each => if oddity.applies_to(each) {
-      each.number
-    } else {
-      none
-    })
-
+    found = oddity.numbers_in(collection.specimens)
     if not found.is_empty() {
       rows.push([oddity.title, count(found.size), found.join(", ")])
     }
