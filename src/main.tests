@@ -47,6 +47,16 @@ test "every mistake in a file is reported with its line, and there's no report" 
   })
 }
 
+test "a rule with an amount before a group is refused" with scenarios {
+  with_example(() => {
+    write_file("rules.txt", "Heptahydrates: has SO4 and has 7H2O\nOther sulfates: has SO4\n")
+    expect run_command("catalog.csv {lists}") == CommandResult {
+      exit_code: 1,
+      stderr: "mineral-profile: rules.txt:1: \"7H2O\" isn't an element, or a group such as CO3\n",
+    }
+  })
+}
+
 test "a file that can't be read, or a wrong command line, exits with 2" with scenarios {
   with_example(() => {
     expect run_command("gone.csv {lists}") == CommandResult {
