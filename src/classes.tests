@@ -78,6 +78,19 @@ test mistakes_in {
   "A: otherwise\nB: has O" => `2: no species gets past the "otherwise" above this rule`
 }
 
+test "an amount is refused before an element or a group, as it is after brackets" {
+  wanted = each("H2O", "S", "S2")
+  after = "({wanted})7"
+  for condition in ["has", "may have", "lacks", "only", "not has", "has O and lacks", "has F,"] {
+    refusal = mistakes_in("A: {condition} {after}")
+    expect refusal.contains(after)
+    for amount in ["1", "2", "12", "₇", "n", "2n", "x", "0.5", "7 "] {
+      expect mistakes_in("A: {condition} {amount}{wanted}")
+        == refusal.replace(after, "{amount}{wanted}")
+    }
+  }
+}
+
 const samples: List<Text> = ["(Au,Ag)", "FeS2", "(Zn,Fe)S", "CaSO4", "Pb(S,Cr)O4", ""]
 
 // Each condition has an x for each of the samples that it fits, worked out by hand.

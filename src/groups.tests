@@ -28,6 +28,34 @@ test how_often {
 
 expect read_group(each("", "Qz", "(F,Cl)", "Ca(OH)2", "Fex", "Fe0.5", "F Cl", "Fe2+")) is none
 
+table Scrap | text: Str {
+  water     | "H2O"
+  sulfur    | "S"
+  iron      | "Fe"
+  two       | "2"
+  seven     | "7"
+  lowered   | "₇"
+  many      | "n"
+  unknown   | "x"
+  dot       | "·"
+  plus      | "+"
+  open      | "("
+  close     | ")"
+}
+
+type Scraps = List<Scrap> where it.size <= 4
+
+test "a group that's accepted keeps all that was written" (scraps: Scraps) {
+  text = scraps.map(scrap => scrap.text).join("")
+  group = read_group(text) else return
+  spelled = group.map(atom => {
+    count = atom.count else 1
+    elements.symbol(atom.element) + if count == 1 { "" } else { "{count}" }
+  })
+
+  expect spelled.join("") == text.replace("₇", "7")
+}
+
 type Few = Int where 0 <= it < 3
 type Step = atom(Few) | vacancy | join | offer
 
