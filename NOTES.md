@@ -80,6 +80,7 @@ Both are about `--classes`.
 - The H and O of water count as elements of the species, in the tables and in the rules.
 - A group in a rule matches atoms that are written side by side with those counts, so `SO4` isn't
   found in `S2O8`. A vacancy, or a bracket around several atoms, keeps its neighbors apart.
+- In a rule, an element by itself matches any count of it. So does `S1`, which is the same as `S`.
 - A rule below `otherwise` is a mistake, unless it names a species that has no formula.
 - `--classes` ranks by all of a class's specimens, even those with no place. A class with none still
   counts as one of my classes, and is kept if there's room.

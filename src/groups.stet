@@ -19,6 +19,9 @@ pub fn read_group(text: Str) -> Group? {
     return none
   }
 
+  // A formula may also begin with an amount, as `7H2O` does, but its tree doesn't keep that.
+  if text.get(0) is not some('A'..='Z') { return none }
+
   parsed = formula.parse(text) catch _ { return none }
   match parsed {
     :atom(element, some(count)) => [Atom { element, count: if count == 1 { none } else { count } }]
