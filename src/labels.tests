@@ -70,18 +70,25 @@ test parts_of {
   "Cone in Quartz"                       => "Cone = unknown | Quartz = Quartz"
   "Monazite-(Ce) & Monazite-(La, Nd)"    => "Monazite-(Ce) = Monazite-(Ce) | Monazite-(La, Nd) = unknown"
 
-  // Doubt covers its own part, and gives each species once, in the list's order.
+  // A mark of doubt covers its own part, which gives each species once, in the list's order.
   "Pyrite OR Galena or pyrite on Quartz" => "Pyrite OR Galena or pyrite = doubtful Galena Pyrite | Quartz = Quartz"
   "Cf.Calamine"                          => "Cf.Calamine = doubtful Smithsonite Hemimorphite"
   "?Silver, ruby"                        => "?Silver, ruby = doubtful Proustite"
   "Quartz (or Garnet, Galena)"           => "Quartz (or Garnet, Galena) = doubtful Galena Quartz Almandine"
   "Massive Galena?"                      => "Massive Galena? = doubtful"
   "Limonite (?)"                         => "Limonite (?) = doubtful"
-  "Galena, ?"                            => "Galena = Galena | ? = doubtful"
   "Monazite-(Ce)?"                       => "Monazite-(Ce)? = doubtful Monazite-(Ce)"
   "Monazite-(Ce?)"                       => "Monazite-(Ce?) = doubtful"
   "cf. Fahlore-(Silver)"                 => "cf. Fahlore-(Silver) = doubtful"
   "Fahlore-(Fe) Galena?"                 => "Fahlore-(Fe) Galena? = doubtful"
+
+  // A part that only questions the one before it, past a comma, puts that one in doubt too.
+  "Galena, ?"                            => "Galena = doubtful Galena | ? = doubtful"
+  "Pyrite, or Galena"                    => "Pyrite = doubtful Pyrite | or Galena = doubtful Galena"
+  "Pyrite, replaced by Galena"           => "Pyrite = doubtful Pyrite | replaced by Galena = unknown"
+
+  // Square brackets are read as round ones.
+  "Quartz [after Calcite, Galena, Mud]"  => "Quartz [after Calcite, Galena, Mud] = doubtful Galena Quartz Calcite"
 
   // One part is replaced, and the rest are doubtful until "with", "on" or "in".
   "Quartz PS.AFTER Galena or Pyrite?"    => "Quartz = Quartz | Galena or Pyrite? = replaced"
