@@ -178,6 +178,20 @@ test "any jumble of words keeps all its names, whatever its case and spacing" (s
     == parts.map(part => part.reading)
 }
 
+test "a jumble is read alike, whichever of its brackets are square" (scraps: Scraps) {
+  reference = Reference.read(species_list)
+  mode = Mode.of(true, reference)
+  label = scraps.map(scrap => scrap.text).join(" ")
+  round = read(label, reference, mode).parts
+  for (open, close) in [("[", "]"), ("[", ")"), ("(", "]")] {
+    expect read(label.replace("(", open).replace(")", close), reference, mode).parts
+      == round.map(part => Part {
+        ..part,
+        written: part.written.replace("(", open).replace(")", close),
+      })
+  }
+}
+
 test "listing a label cures it, alone or inside a longer one" {
   name = each("Galena?", "Galena or Quartz", "Galena after Quartz", "Galena (Quartz)", "var. Ore")
   listing = "{name},synonym,,Pyrite"

@@ -27,6 +27,9 @@ for n, species in enumerate(SPECIES):
         Name(f"G{n}", "group", both, None),
         Name(f"Massive {species}", None, [], None),
         Name(f"U{n}-(La, Nd)", None, [], None),
+        Name(f"U{n}-[La, Nd]", None, [], None),
+        Name(f"B{n} [old, worn", "synonym", [n], n),
+        Name(f"Altered to A{n}", "synonym", [n], n),
     ]
 
 
@@ -49,13 +52,16 @@ def doubtful(text, names):
 def make_piece():
     """Returns its text, its names, and its parts if it hasn't been replaced."""
     at = rng.randrange(len(NAMES))
-    a, b = rng.sample([NAMES[at], NAMES[at - rng.randrange(8)]], 2)
+    a, b = rng.sample([NAMES[at], NAMES[at - rng.randrange(11)]], 2)
     form = rng.choice(["{}"] * 8 + ["{}?", "cf. {}", "{} (?)", "{} or {}", "{} var. {}?"]
-                      + ["{} var. {}", "{}, VAR. {}", "{} (var. {})", "{} ({})", "{}( {} )"])
+                      + ["{} var. {}", "{}, VAR. {}", "{} (var. {})", "{} ({})", "{}( {} )"]
+                      + ["? {}", "{} (after {}, x, y)"])
+    if rng.randrange(3) == 0:
+        form = form.replace("(", "[").replace(")", "]")
     text, names = form.format(a.text, b.text), [a, b][:form.count("{}")]
     if form == "{}":
         return text, names, [alone(a)]
-    if not any(mark in form for mark in ["?", "cf.", " or "]):
+    if not any(mark in form for mark in ["?", "cf.", " or ", "after"]):
         if "var." in form.lower() and not b.status:
             return text, names, [alone(a), alone(b)]
         for one, other in [(a, b), (b, a)]:
@@ -64,13 +70,27 @@ def make_piece():
     return text, names, [doubtful(text, names)]
 
 
+def make_afterthought():
+    """Like make_piece, but just commas before this one put the piece before it in doubt."""
+    name = rng.choice([name for name in rng.sample(NAMES, 99) if name.status])
+    form = rng.choice(["?", "??", "(?)", "[ ? ]", "or {}", "OR {}", "replaced by {}", "Altered to {}"])
+    text, names = form.format(name.text), [name] * form.lower().startswith("or")
+    if names or "{}" not in form:
+        return text, names, [doubtful(text, names)]
+    return text, names, [alone(Name(text, None, [], None))]
+
+
 def make_label(pieces):
     texts, parts, may_be_replaced = [], [], False
+    as_doubtful = []  # What the last piece's parts become, if an afterthought follows.
     for at in range(pieces):
-        text, names, own = make_piece()
+        is_afterthought = rng.randrange(6) == 0
+        text, names, own = make_afterthought() if is_afterthought else make_piece()
         joint = "" if at == 0 else rng.choice(
-            [",", "&", " and ", ", and ", " with ", ", on ", " in "] * 2
+            [",", ", ", " ,, ", "&", " and ", ", and ", " with ", ", on ", " in "] * 2
             + [" after ", " pseudomorph after ", " ps. after "])
+        if is_afterthought and set(joint.replace(" ", "")) == {","}:
+            parts[-1] = as_doubtful
         if joint in [" with ", ", on ", " in "]:
             may_be_replaced = False
         if "after" in joint:
@@ -78,8 +98,9 @@ def make_label(pieces):
         elif may_be_replaced:
             own = [doubtful(text, names)]
         texts += [rng.choice([joint, joint.upper()]), text]
-        parts += own
-    return "".join(texts), parts
+        parts.append(own)
+        as_doubtful = own if "after" in joint else [doubtful(text, names)]
+    return "".join(texts), [part for own in parts for part in own]
 
 
 def write_csv(name, rows):
