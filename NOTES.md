@@ -33,7 +33,9 @@ Both are about `--classes`.
 - With it, a label is read in parts, as README.md says. The finer rules are these:
   - A word ends at a space, a comma, `&`, `?` or a round bracket, and `var.`, `cf.` and `ps.` need no
     space after them. So `cone-in-cone` and `and/or` are single words, and square brackets are letters.
-  - A `?` or a word such as `or` or `after` has no effect inside a listed name.
+  - A `?` or a word such as `or`, `after` or `altered` has no effect inside a listed name.
+  - An afterthought reaches back one part, and a bracket before its first word, as in
+    `Pyrite, (or Marcasite)`, stops it from being one. So does any word beside its `?`, even `cf.` or `!`.
   - A doubtful part's names are what stands between its brackets, marks and joining words. So
     `Quartz (with Calcite)` could mean either, and `Massive Galena?` is just `doubtful`.
   - A part with one `var.` or one pair of brackets that isn't a pair of names, such as `(Quartz)`,

@@ -4,10 +4,11 @@ import ./label_tokens { Kind, Token }
 // `start` and `end` are positions among the tokens.
 pub data Piece { start: Int, end: Int, role: Role }
 
-pub type Role = present | replaced | maybe_replaced
+// A piece is :questioned if it would be present, but for an afterthought that follows it.
+pub type Role = present | replaced | maybe_replaced | questioned
 
 fn divides(token: Token) -> Bool {
-  token.depth == 0 and token.kind is :comma | :conjunction | :preposition | :after
+  token.depth == 0 and token.kind is :comma | :ampersand | :conjunction | :preposition | :after
 }
 
 spec fn is_outside_brackets(tokens: [Token], at: Int, kind: Kind) -> Bool {
@@ -16,6 +17,7 @@ spec fn is_outside_brackets(tokens: [Token], at: Int, kind: Kind) -> Bool {
 
 spec fn is_divider(tokens: [Token], at: Int) -> Bool {
   is_outside_brackets(tokens, at, :comma)
+    or is_outside_brackets(tokens, at, :ampersand)
     or is_outside_brackets(tokens, at, :conjunction)
     or is_outside_brackets(tokens, at, :preposition)
     or is_outside_brackets(tokens, at, :after)
@@ -49,7 +51,33 @@ spec fn Role.suits(self, tokens: [Token], start: Int) -> Bool {
     and not (self is :present and is_in_reach_of_after(tokens, start))
 }
 
+// Whether the piece casts doubt on the one before it, as "?" and "or Marcasite" do.
+fn is_afterthought(piece: [Token]) -> Bool {
+  if piece is [first, ..] and first.kind is :doubt(:alternative) | :alteration { return true }
+  piece.any(token => token.kind is :doubt(:question_mark))
+    and piece.all(
+      token => token.kind is :doubt(:question_mark) | :open | :close | :comma | :ampersand
+    )
+}
+
+// Whether just commas divide `piece` from `next`, and that's an afterthought.
+fn is_questioned_by(piece: Piece, next: Piece, tokens: [Token]) -> Bool {
+  tokens[piece.end..next.start].all(token => token.kind is :comma)
+    and is_afterthought(tokens[next.start..next.end])
+}
+
 pub fn divide(tokens: [Token]) -> List<Piece> {
+  var pieces = cut_at_dividers(tokens)
+  for at in 1..pieces.size {
+    if pieces[at - 1].role is :present and is_questioned_by(pieces[at - 1], pieces[at], tokens) {
+      pieces[at - 1].role = :questioned
+    }
+  }
+
+  pieces
+}
+
+fn cut_at_dividers(tokens: [Token]) -> List<Piece> {
   // The pieces are what's between the dividers, and no other token is left out.
   claim every piece in result { piece.is_between_dividers(tokens) }
   claim every at in 0..tokens.size {

@@ -12,27 +12,36 @@ pub type Kind =
   | open
   | close
   | comma
-  | conjunction  // "&" or "and"
+  | ampersand
+  | conjunction  // "and"
   | preposition  // "with", "on" or "in"
   | after        // "after", "pseudomorph after" or "ps. after"
   | variety      // "var.", with any comma before it
-  | doubt        // "?", "cf." or "or"
+  | alteration   // "replaced by" or "altered to"
+  | doubt(Doubt)
+
+pub type Doubt = question_mark | comparison | alternative
 
 table kind_of(key: Str) -> Kind {
   "("                    => :open
   ")"                    => :close
   ","                    => :comma
-  "&" or "and"           => :conjunction
+  "&"                    => :ampersand
+  "and"                  => :conjunction
   "with" or "on" or "in" => :preposition
   "after"                => :after
   "var."                 => :variety
-  "?" or "cf." or "or"   => :doubt
+  "?"                    => :doubt(:question_mark)
+  "cf."                  => :doubt(:comparison)
+  "or"                   => :doubt(:alternative)
   else                   => :word
 }
 
 table kind_of_phrase(first: Str, second: Str) -> Kind? {
   "pseudomorph" or "ps." | "after" => :after
   ","                    | "var."  => :variety
+  "replaced"             | "by"    => :alteration
+  "altered"              | "to"    => :alteration
   _                      | _       => none
 }
 
@@ -158,7 +167,7 @@ fn join_suffixes(label: Str, take tokens: List<Token>) -> List<Token> {
     if opens_suffix and suffix_depth is none { suffix_depth = token.depth }
     if suffix_depth is none { continue }
     if token.kind is :close and suffix_depth == token.depth { suffix_depth = none }
-    if token.kind is not :doubt { token.kind = :word }
+    if token.kind is not :doubt(_) { token.kind = :word }
   }
 
   tokens

@@ -60,7 +60,7 @@ fn read_piece(label: Str, tokens: [Token], role: Role, reference: Reference) -> 
   claim every part in result {
     if role is :replaced {
       part.reading is :replaced
-    } else if role is :maybe_replaced or any token in tokens { token.kind is :doubt } {
+    } else if role is not :present or any token in tokens { token.kind is :doubt(_) } {
       part.reading is :doubtful(_)
     } else {
       part.reading is not :replaced
@@ -79,7 +79,7 @@ fn read_piece(label: Str, tokens: [Token], role: Role, reference: Reference) -> 
     return [Part { written: text_of(label, tokens), reading: :replaced }]
   }
 
-  if role is :maybe_replaced or tokens.any(token => token.kind is :doubt) {
+  if role is :maybe_replaced | :questioned or tokens.any(token => token.kind is :doubt(_)) {
     return [doubtful(label, tokens, reference)]
   }
 
@@ -118,7 +118,7 @@ fn agreed_species(first: Resolution, second: Resolution) -> SpeciesId? {
 // Its names are whatever stands between its marks and joining words.
 fn doubtful(label: Str, tokens: [Token], reference: Reference) -> Part {
   var possible = Set<SpeciesId>()
-  for name in tokens.split_where(token => token.kind is not :name(_) | :word) {
+  for name in tokens.split_where(token => token.kind is not :name(_) | :word | :alteration) {
     if not name.is_empty() {
       possible.extend(resolve(label, name, reference).candidates())
     }

@@ -129,6 +129,39 @@ test parts_of {
   "Quartz (Amethyst) twin"               => "Quartz (Amethyst) twin = unknown"
 }
 
+// What the label's first part comes to.
+fn first_part_of(label: Str) -> Text {
+  listing = "Or ore,synonym,,Quartz\nAltered,group,,\nBy ore,synonym,,Quartz"
+  parts_with(label, listing).cut_text(" | ").0
+}
+
+test first_part_of {
+  "Galena,,( ? , ? & ? )"       => "Galena = doubtful Galena"
+  "Galena, OR"                  => "Galena = doubtful Galena"
+  "Galena, Replaced By(Pyrite)" => "Galena = doubtful Galena"
+  "Quartz var. Ore, ?"          => "Quartz var. Ore = doubtful Quartz"
+  "replaced by Galena, ?"       => "replaced by Galena = doubtful"
+  "replaced by Galena?"         => "replaced by Galena? = doubtful"
+  "after Galena, ?"             => "Galena = replaced"
+
+  // The next part has to be an afterthought, with nothing but commas before it.
+  "Galena, Pyrite?"             => "Galena = Galena"
+  "Galena, cf. ?"               => "Galena = Galena"
+  "Galena, (? and ?)"           => "Galena = Galena"
+  "Galena, ()"                  => "Galena = Galena"
+  "Galena, (or Pyrite)"         => "Galena = Galena"
+  "Galena, replaced"            => "Galena = Galena"
+  "Galena, Pyrite or Quartz"    => "Galena = Galena"
+  "Galena, Pyrite, ?"           => "Galena = Galena"
+  "Galena, & ?"                 => "Galena = Galena"
+  "Galena with, or Pyrite"      => "Galena = Galena"
+
+  // Its words have no effect inside a listed name.
+  "Galena, or ore"              => "Galena = Galena"
+  "Galena, altered to Pyrite"   => "Galena = Galena"
+  "Galena, replaced by ore"     => "Galena = Galena"
+}
+
 test "names that differ only in the spaces around a mark keep their own meanings" {
   expect parts_with("Silver,ruby & Silver, ruby & Silver , ruby", "\"Silver,ruby\",synonym,,Galena")
     == "Silver,ruby = Galena | Silver, ruby = Proustite | Silver , ruby = unknown"
