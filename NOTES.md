@@ -1,7 +1,9 @@
 # Notes
 
 ## Open questions
-Both are about `--classes`.
+- **With `--read-labels`, is `Monazite-[Ce]` the listed `Monazite-(Ce)`?** Square brackets are read as
+  round ones "outside listed names". That spelling isn't listed, so here its brackets are made round, and
+  it counts as the species. The reverse doesn't hold: `Ore (old)` isn't a listed `Ore [old]`.
 - **Does a specimen in two joined classes count once or twice in `(other classes)`?** The ticket asks
   for "the joined classes' totals", which could mean adding up their rows. That would break rule 1, so
   here it counts once, in the row and in each region. The number can be less than the rows' sum.
@@ -31,8 +33,9 @@ Both are about `--classes`.
 - Without `--read-labels`, a label is looked up whole. `Calcite?` and `Quartz var. Amethyst` are then
   unresolved unless they're in the reference list. Accents always count.
 - With it, a label is read in parts, as README.md says. The finer rules are these:
-  - A word ends at a space, a comma, `&`, `?` or a round bracket, and `var.`, `cf.` and `ps.` need no
-    space after them. So `cone-in-cone` and `and/or` are single words, and square brackets are letters.
+  - A word ends at a space, a comma, `&`, `?` or a round or square bracket, and `var.`, `cf.` and
+    `ps.` need no space after them. So `cone-in-cone` and `and/or` are single words.
+  - A round bracket may be closed by a square one, and a square one by a round one.
   - A `?` or a word such as `or`, `after` or `altered` has no effect inside a listed name.
   - An afterthought reaches back one part, and a bracket before its first word, as in
     `Pyrite, (or Marcasite)`, stops it from being one. So does any word beside its `?`, even `cf.` or `!`.

@@ -48,7 +48,7 @@ table kind_of_phrase(first: Str, second: Str) -> Kind? {
 // A word or a mark, with the key that it's compared by.
 data Word { start: Int, end: Int, key: Text }
 
-fn is_mark(char: Char) -> Bool { char is '(' | ')' | ',' | '&' | '?' }
+fn is_mark(char: Char) -> Bool { char is '(' | ')' | '[' | ']' | ',' | '&' | '?' }
 
 fn words_in(text: Str) -> List<Word> {
   var words = List<Word>(), at = 0
@@ -109,7 +109,8 @@ fn NameIndex.longest_name(self, words: [Word]) -> (Int, Kind)? {
 }
 
 // Returns none if the label's brackets are unbalanced.
-pub fn tokens_in(label: Str, names: NameIndex) -> List<Token>? {
+pub fn tokens_in(written: Str, names: NameIndex) -> List<Token>? {
+  label = with_round_brackets(written, names)
   if not is_balanced(label) { return none }
   words = words_in(label)
   var tokens = List<Token>(), at = 0
@@ -120,6 +121,21 @@ pub fn tokens_in(label: Str, names: NameIndex) -> List<Token>? {
   }
 
   join_suffixes(label, try mark_brackets(tokens))
+}
+
+// Makes each square bracket round, unless it's in a listed name. Every offset stays the same.
+fn with_round_brackets(label: Str, names: NameIndex) -> Text {
+  if not label.has('[') and not label.has(']') { return label }
+  words = words_in(label)
+  var rounded = "", at = 0
+  while at < words.size {
+    name = names.longest_name(words[at..])
+    at += name?.0 else 1
+    text = label[rounded.size..words[at - 1].end]
+    rounded.add(if name is none { text.replace("[", "(").replace("]", ")") } else { text })
+  }
+
+  rounded
 }
 
 // How many of the words the first token takes, and its kind.

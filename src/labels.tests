@@ -172,6 +172,20 @@ test "a bracket in a listed name never lets the label divide inside brackets" {
   expect parts_with(label, "Ore (a,synonym,,Pyrite\nore),synonym,,Pyrite") == "{label} = unknown"
 }
 
+test "a listed name keeps its square brackets, even if they're unbalanced" {
+  name = each("Ore [old]", "Ore [old", "ore]", "Galena [after Quartz]")
+  listing = "{name},synonym,,Pyrite"
+  expect parts_with("{name} on Calcite", listing) == "{name} = Pyrite | Calcite = Calcite"
+  expect parts_with("Pyrite [{name}]", listing) == "Pyrite [{name}] = Pyrite"
+}
+
+test "square brackets stand for a listed name's round ones, but not the other way about" {
+  expect parts_of("Monazite-[Ce]") == "Monazite-[Ce] = Monazite-(Ce)"
+  expect parts_with("Ore (old)", "Ore [old],synonym,,Pyrite") == "Ore (old) = doubtful"
+  expect parts_with("Ore [a] & Ore (a)", "Ore [a],synonym,,Pyrite\nOre (a),synonym,,Galena")
+    == "Ore [a] = Pyrite | Ore (a) = Galena"
+}
+
 table Scrap   | text: Str {
   quartz      | "Quartz"
   amethyst    | "Amethyst"
