@@ -51,6 +51,22 @@ spec fn Role.suits(self, tokens: [Token], start: Int) -> Bool {
     and not (self is :present and is_in_reach_of_after(tokens, start))
 }
 
+spec fn are_pieces_of(pieces: [Piece], tokens: [Token]) -> Bool {
+  // The pieces are what's between the dividers, and no other token is left out.
+  (every piece in pieces { piece.is_between_dividers(tokens) })
+    and (every at in 0..tokens.size {
+      is_divider(tokens, at) or any piece in pieces { piece.start <= at < piece.end }
+    })
+    // What follows "after" is replaced, and nothing is present again until "with", "on" or "in".
+    and every piece in pieces { piece.role.suits(tokens, piece.start) }
+}
+
+spec fn Piece.casts_doubt_on(self, earlier: Piece, tokens: [Token]) -> Bool {
+  0 <= earlier.end < @start <= @end <= tokens.size
+    and (every at in earlier.end..@start { is_outside_brackets(tokens, at, :comma) })
+    and is_afterthought(tokens[@start..@end])
+}
+
 // Whether the piece casts doubt on the one before it, as "?" and "or Marcasite" do.
 fn is_afterthought(piece: [Token]) -> Bool {
   if piece is [first, ..] and first.kind is :doubt(:alternative) | :alteration { return true }
@@ -67,6 +83,18 @@ fn is_questioned_by(piece: Piece, next: Piece, tokens: [Token]) -> Bool {
 }
 
 pub fn divide(tokens: [Token]) -> List<Piece> {
+  claim are_pieces_of(result, tokens)
+
+  // Nothing is present if just commas divide it from an afterthought, and nothing else is
+  // questioned.
+  claim every piece in result {
+    if any next in result { next.casts_doubt_on(piece, tokens) } {
+      piece.role is not :present
+    } else {
+      piece.role is not :questioned
+    }
+  }
+
   var pieces = cut_at_dividers(tokens)
   for at in 1..pieces.size {
     if pieces[at - 1].role is :present and is_questioned_by(pieces[at - 1], pieces[at], tokens) {
@@ -78,14 +106,11 @@ pub fn divide(tokens: [Token]) -> List<Piece> {
 }
 
 fn cut_at_dividers(tokens: [Token]) -> List<Piece> {
-  // The pieces are what's between the dividers, and no other token is left out.
-  claim every piece in result { piece.is_between_dividers(tokens) }
-  claim every at in 0..tokens.size {
-    is_divider(tokens, at) or any piece in result { piece.start <= at < piece.end }
+  claim are_pieces_of(result, tokens)
+  claim every piece in result { piece.role is not :questioned }
+  claim every at, piece in result {
+    every earlier in 0..at { result[earlier].end < piece.start }
   }
-
-  // What follows "after" is replaced, and nothing is present again until "with", "on" or "in".
-  claim every piece in result { piece.role.suits(tokens, piece.start) }
 
   var pieces = List<Piece>(), start = 0, role = Role.present
   for at, token in tokens {
