@@ -57,6 +57,20 @@ test "a rule with an amount before a group is refused" with scenarios {
   })
 }
 
+test "a formula that ends in a polytype is refused" with scenarios {
+  with_example(() => {
+    written = each("MoS2-2H", "MoS2 (2H1)", "ZnS(2H)", "Fe7S8-4C")
+    write_file("species.csv", "name,status,formula,refers to\nOre,species,{written},\n")
+    write_file("rules.txt", "Sulfides: has S")
+    outcome = run_command("catalog.csv {lists}")
+    expect outcome.exit_code == 1 and outcome.stdout == ""
+    expect outcome.stderr.starts_with(
+      "mineral-profile: species.csv:2: can't read the formula of Ore"
+    )
+    expect outcome.stderr.contains("polytype")
+  })
+}
+
 test "a file that can't be read, or a wrong command line, exits with 2" with scenarios {
   with_example(() => {
     expect run_command("gone.csv {lists}") == CommandResult {

@@ -1,0 +1,3 @@
+Hydrates: has H2O
+Carbides: has C
+Sulfides: has S and lacks O
