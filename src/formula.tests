@@ -258,3 +258,31 @@ test "no element is lost by bracketing it after a group" {
     expect not is_misread("Pb5{group}({symbol})", "Pb5{group}{symbol}")
   }
 }
+
+test "a polytype's suffix is refused, however it's typed" (compound: Compound, layers: Count) {
+  for symmetry in ["H", "C", "H1", "C12", "H₂", "H_1_"] {
+    for (open, close) in [
+      ("-", ""),
+      ("–", ""),
+      ("−", ""),
+      ("—", ""),
+      (" - ", " "),
+      ("(", ")"),
+      (" [", "]"),
+      ("\{", "}"),
+      ("-( ", " )"),
+    ] {
+      for base in [written(compound), lowered(written(compound)), "Fe²⁺{written(compound)}·2H2O"] {
+        expect read_as("{base}{open}{layers}{symmetry}{close}").contains("polytype")
+      }
+    }
+  }
+}
+
+test "an ending that's only like a polytype's is still read" {
+  expect read_as(each("Fe(2-3)C", "Fe2-2.5C", "Fe2-3C⁴⁻", "Fe1-xC")) == "[Fe? C]"
+  expect read_as("Fe3C") == "[Fe3 C]" and read_as("Cu1.8-2S") == "[Cu? S]"
+  expect read_as("Na1-2Cl") == "[Na? Cl]" and read_as("Na1-2CO3") == "[Na? C O3]"
+  expect read_as(each("ZnS(H)", "ZnS(2H+)", "ZnS(2H⁺)")) == "[Zn S H]"
+  expect read_as("Zn(Fe, 2H)") == "[Zn (Fe|H)]" and read_as("ZnS·2H") == "[[Zn S] H]"
+}
