@@ -77,6 +77,8 @@
   elements, as in `Au,Ag`, are interchangeable without brackets.
 - A dash before another part, as in `Mg2SiO4-Fe2SiO4`, is a mistake, and so is a sign in place of
   water's dot, as in `CaSO4+2H2O`. A charge there is raised, or written as `^2-^`.
+- Spaces don't hide a polytype's suffix, and a range can look like one. So `MoS2-2 H` and `Fe2-3C` are
+  mistakes, and the range is written `Fe(2-3)C`. With a charge, as in `(2H⁺)`, it isn't a suffix.
 - After H, O or F, a digit before a sign is a count, as in `NO3-`, except in `O2-`. Two digits there,
   as in `CO32-`, are a mistake, and so is a raised number with no sign, as in `SiO²`.
 - A Roman numeral is an oxidation state only by itself in round brackets, after a part. Elsewhere a

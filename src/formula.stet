@@ -31,6 +31,12 @@ const oxidation_states: List<Text> = [
 ]
 
 pub fn parse(text: Str) -> Formula {
+  if ends_in_polytype(text) {
+    fail Unreadable {
+      reason: "its ending names a polytype: leave that out, or write a range as Fe(2-3)C",
+    }
+  }
+
   if has_raised_count(text) {
     fail Unreadable {
       reason: "a raised number has no sign: write a count as CO3, or a charge as Fe³⁺",
@@ -327,6 +333,20 @@ fn is_water(rest: Str) -> Bool {
 fn has_mistyped_water(text: Str) -> Bool {
   sections = text.split_in(dots).list()
   sections[1..].any(section => section[section.skip(0, before_water)..].starts_with("H20"))
+}
+
+const polytype_frames: List<(Ascii, Text)> = [('-', ""), ('(', ")"), ('[', "]"), ('{', "}")]
+
+// The endings of `MoS2-2H` and `ZnS(2H1)` would pass for a range or a bracket, and add an element.
+fn ends_in_polytype(text: Str) -> Bool {
+  // The plain spelling drops a raised sign, but that's what makes `(2H⁺)` an ion.
+  signed = text.replace("⁺", "^").replace("⁻", "^")
+  plain = plain_spelling(signed).replace("—", "-").replace(" ", "")
+  polytype_frames.any(((open, close)) => {
+    unclosed = plain.strip_suffix(close) else return false
+    suffix = unclosed.cut_last(open).1 else return false
+    suffix.trim_chars(digits) is "H" | "C" and digits.has(suffix[0])
+  })
 }
 
 // Old books raise their counts, as in `SiO²`. A charge has a sign beside its number.
