@@ -40,3 +40,43 @@ test "the joined classes have a column just if they have a specimen, even one wi
   expect joined_table("1,Galena,Europe") == ["Region Lead", "Europe 1"]
   expect joined_table("1,Galena,Europe\n2,Quartz,") == ["Region Lead (other classes)", "Europe 1 ."]
 }
+
+// The Region column of both tables, from the row of `name`, which is at this level, to the end.
+fn region_columns(name: Str, level: Int) -> List<List<Text>> {
+  names = List.filled_by(level - 1, at => "Outer{at}") + [name]
+  outline = List.filled_by(level, at => " ".repeat(at) + names[at]).join("\n")
+  collection = collection_of("1,Galena,{name}", outline)
+  regions = Regions.of(collection, level)
+  [
+    by_region(collection, regions),
+    by_class_and_region(collection, regions, Headings.of(collection, none)),
+  ].map(section => section.lines()[2 + level..].map(line => "{line.cut_text("  1").0.trim_end()}"))
+}
+
+table Letter | text: Str {
+  narrow     | "w"
+  accented   | "é"
+  wide       | "石"
+  joined     | "👩‍🔬"
+}
+
+type Length = Int where 1 <= it <= 80
+type Name = List<(Letter, Length)> where 1 <= it.size <= 4
+
+fn expect_indent_at_every_level(name: Str) {
+  at_top = region_columns(name, 1)
+  expect at_top.all(lines => lines.join("").replace(" ", "") == name.replace(" ", ""))
+  for level in [2, 3, 40] {
+    expect region_columns(name, level)
+      == at_top.map(lines => lines.map(line => "  ".repeat(level - 1) + line))
+  }
+}
+
+test "a name is wrapped as at the top level, and each line has its region's indent" (name: Name) {
+  expect_indent_at_every_level(name.map(((letter, length)) => letter.text.repeat(length)).join(" "))
+}
+
+test "a name that only just fits, or just doesn't, keeps its indent" {
+  expect_indent_at_every_level(each("", "Isle of ") + "w".repeat(each(60..75)))
+  expect_indent_at_every_level(Letter.joined.text.repeat(36))
+}
