@@ -28,6 +28,7 @@
 12. A kept class has the same numbers with `--classes` as without it.
 13. `--classes` changes nothing outside "Holdings by class" and "Specimens by class and region".
 14. A specimen whose cell may hide other rows, by README.md's test, is always listed.
+15. A region's indent shows its level, however long its name is.
 
 ## Other rules
 - Without `--read-labels`, a label is looked up whole. `Calcite?` and `Quartz var. Amethyst` are then
@@ -97,6 +98,7 @@
 - A specimen with several rows is at the smallest of their places, if that's inside all the others.
   If it isn't, or if a row's locality is unknown or ambiguous, the specimen has no place.
 - A specimen with no resolved species still counts in the total and in its region.
+- A long region's name is wrapped as it would be at the top level, and each line has the region's indent.
 - The richest places and the repeats go by the smallest place that matched, whatever `--depth` is.
 - A gap is measured against my own lists: the species, elements and places that I list and don't hold,
   and the classes that a region lacks.

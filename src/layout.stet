@@ -29,16 +29,22 @@ fn wrapped(row: [Text]) -> List<List<Text>> {
   if row.all(cell => fits(cell)) { return [copy row] }
 
   last = row.size - 1
-  cells = row[..last].map(cell => wrap_at_spaces(cell).flat_map(line => cut_to_fit(line)))
-    + [wrap_at_spaces(row[last])]
+  cells = row[..last].map(cell => padded_lines(cell)) + [wrap_at_spaces(row[last])]
   height = cells.map(lines => lines.size).max() else panic("a row has a cell")
   List.filled_by(height, at => cells.map(lines => lines.get(at) else ""))
 }
 
-fn fits(cell: Str) -> Bool { unicode.display_width(cell) <= cell_width }
+// An indent takes none of a cell's room, so a name is wrapped alike at every level.
+fn fits(cell: Str) -> Bool { unicode.display_width(cell.trim_start()) <= cell_width }
+
+// Each line has the cell's indent, since that's all that shows a region's level.
+fn padded_lines(cell: Str) -> List<Text> {
+  (indent, text) = unicode.split_prefix_where(cell, char => char == ' ')
+  wrap_at_spaces(text).flat_map(line => cut_to_fit(line)).map(line => "{indent}{line}")
+}
 
 fn wrap_at_spaces(cell: Str) -> List<Text> {
-  if fits(cell) { return [cell] }  // This keeps a region's indent.
+  if fits(cell) { return [cell] }
   wrapping.at_spaces(cell, F64(cell_width), word => F64(unicode.display_width(word)))
 }
 
