@@ -4,11 +4,6 @@
 - **With `--read-labels`, is `Monazite-[Ce]` the listed `Monazite-(Ce)`?** Square brackets are read as
   round ones "outside listed names". That spelling isn't listed, so here its brackets are made round, and
   it counts as the species. The reverse doesn't hold: `Ore (old)` isn't a listed `Ore [old]`.
-- **Does a specimen in two joined classes count once or twice in `(other classes)`?** The ticket asks
-  for "the joined classes' totals", which could mean adding up their rows. That would break rule 1, so
-  here it counts once, in the row and in each region. The number can be less than the rows' sum.
-- **What if my rules name a class `(other classes)`?** Such rules were always accepted, so here it's a
-  class like any other. If it's kept, two rows have that name, and the later is the joined one.
 
 ## Rules that must always hold
 1. A specimen counts once in every total of specimens, however many minerals or rows it has.
@@ -32,7 +27,8 @@
 
 ## Other rules
 - Without `--read-labels`, a label is looked up whole. `Calcite?` and `Quartz var. Amethyst` are then
-  unresolved unless they're in the reference list. Accents always count.
+  unresolved unless they're in the reference list. Accents always count, and Turkish `İ` and `ı` count as
+  accented letters.
 - With it, a label is read in parts, as README.md says. The finer rules are these:
   - A word ends at a space, a comma, `&`, `?` or a round or square bracket, and `var.`, `cf.` and
     `ps.` need no space after them. So `cone-in-cone` and `and/or` are single words.
@@ -45,6 +41,7 @@
   - A part with one `var.` or one pair of brackets that isn't a pair of names, such as `(Quartz)`,
     `Quartz var.` or `Quartz (Amethyst) crystals`, is looked up whole.
   - A part with three names, as in `Quartz var. Amethyst (twinned)`, is doubtful, even if all agree.
+    But all that's inside `(var. …)` is one name, though a mark of doubt there still has its effect.
   - Empty parts are ignored, so the quartz in `Goethite after on Quartz` is replaced.
   - `Silver,ruby` is the listed `Silver, ruby`, though without the option it's unknown. If such
     spellings are both listed, with different meanings, each has its own, and a third is unknown.
@@ -92,6 +89,8 @@
 - A rule below `otherwise` is a mistake, unless it names a species that has no formula.
 - `--classes` ranks by all of a class's specimens, even those with no place. A class with none still
   counts as one of my classes, and is kept if there's room.
+- A class that my rules name `(other classes)` is a class like any other. If it's kept, two rows have
+  that name, and the later is the joined one.
 - A locality is matched from its largest part inward, and the specimen counts at the last part that
   matched. If the largest part is unknown, the specimen has no place.
 - If a name belongs to a place and to one inside it, as New York does, it means the outer one.

@@ -19,6 +19,7 @@ test "a row with a stray comma is refused, and not cut short" {
 
 expect name_key(" Rock \u{a0}CRYSTAL") == name_key("rock crystal")
 expect name_key("Lo\u{308}llingite") == name_key("LÖLLINGITE")
+expect name_key("TÜRKİYE") != name_key("Türkiye") and name_key("KIRKA") != name_key("Kırka")
 expect split_names("a; ;b c ;", ';') == ["a", "b c"]
 expect content_lines("\u{feff}a\r\n \n  # note\n b") == [(1, "a"), (4, " b")]
 

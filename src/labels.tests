@@ -112,6 +112,11 @@ test parts_of {
   "Calamine (var. dry, pale)"            => "Calamine = ambiguous Smithsonite Hemimorphite | dry, pale = unknown"
   "Galena var. Ore-(Ag)"                 => "Galena = Galena | Ore-(Ag) = unknown"
 
+  // All that's inside "(var. …)" is one name.
+  "Quartz (var. Calcite (twin))"         => "Quartz = Quartz | Calcite (twin) = unknown"
+  "Quartz (var. Amethyst var. Ore)"      => "Quartz = Quartz | Amethyst var. Ore = unknown"
+  "Quartz (var. Amethyst?)"              => "Quartz (var. Amethyst?) = doubtful Quartz"
+
   // Any other pair is doubtful, and so are three names.
   "Quartz var. Calcite"                  => "Quartz var. Calcite = doubtful Quartz Calcite"
   "Mud var. Amethyst"                    => "Mud var. Amethyst = doubtful Quartz"
