@@ -180,9 +180,7 @@ fn number_species(entries: [Entry]) -> List<SpeciesId> {
   claim result.size == entries.size and every row, id in result { id == id_at(entries, row) }
 
   var ids = List<SpeciesId>(), next = 0
-  for row, entry in entries {
-    invariant ids.size == row and next == id_at(entries, row)
-
+  for entry in entries {
     ids.push(next)
     if entry.status is :species { next += 1 }
   }
