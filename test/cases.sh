@@ -1,15 +1,22 @@
 #!/bin/sh
-# Runs the built program, $PROGRAM, on each catalog in cases/, and compares the whole report.
-# A case has the shared rules and places, unless it has its own.
+# Runs the built program, $PROGRAM, on each case in cases/, and compares the whole report.
+# A case is a folder with a report.txt. Files that several cases share are in a folder above them.
 set -e
 
 cases=$(dirname "$0")/cases
-for case in "$cases"/*/; do
-  rules=${case}rules.txt
-  [ -f "$rules" ] || rules=$cases/rules.txt
-  places=${case}places.txt
-  [ -f "$places" ] || places=$cases/places.txt
-  "$PROGRAM" "${case}catalog.csv" --species "${case}species.csv" \
-    --places "$places" --rules "$rules" $(cat "${case}options") > report.txt
-  diff -u "${case}report.txt" report.txt
+
+# Prints the path of the case's own file of this name, or else of the nearest one above it.
+nearest() {
+  for folder in "$case" "$case/.." "$cases"; do
+    if [ -f "$folder/$1" ]; then break; fi
+  done
+  echo "$folder/$1"
+}
+
+for expected in "$cases"/*/report.txt "$cases"/*/*/report.txt; do
+  case=$(dirname "$expected")
+  "$PROGRAM" "$case/catalog.csv" --species "$(nearest species.csv)" \
+    --places "$(nearest places.txt)" --rules "$(nearest rules.txt)" \
+    $(cat "$case/options") > report.txt
+  diff -u "$expected" report.txt
 done
