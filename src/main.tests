@@ -71,6 +71,40 @@ test "a formula that ends in a polytype is refused" with scenarios {
   })
 }
 
+test "synonyms that only refer to each other are refused" with scenarios {
+  with_example(() => {
+    rows = "Gold,species,Au,\nGlance,synonym,,Glanz\nGlanz,synonym,,Glance\n"
+    write_file("species.csv", "name,status,formula,refers to\n{rows}")
+    expect run_command("catalog.csv {lists}") == CommandResult {
+      exit_code: 1,
+      stderr: """
+        mineral-profile: species.csv:3: Glance only leads in a circle
+        mineral-profile: species.csv:4: Glanz only leads in a circle
+
+        """,
+    }
+  })
+}
+
+test "a catalog with ditto marks is refused" with scenarios {
+  with_example(() => {
+    rows = "1,Gold,Brazil\n2,Quartz,\"\n3,Galena,\"\n"
+    write_file("catalog.csv", "number,minerals,locality\n{rows}")
+    problem = "a lone quote, such as a ditto mark, joins this row to the next"
+    expect run_command("catalog.csv {lists}")
+      == CommandResult { exit_code: 1, stderr: "mineral-profile: catalog.csv:3: {problem}\n" }
+  })
+}
+
+test "a missing list of places is named" with scenarios {
+  with_example(() => {
+    expect run_command("catalog.csv {lists.replace("places.txt", "gone.txt")}") == CommandResult {
+      exit_code: 2,
+      stderr: "mineral-profile: gone.txt: no such file or folder\n",
+    }
+  })
+}
+
 test "a file that can't be read, or a wrong command line, exits with 2" with scenarios {
   with_example(() => {
     expect run_command("gone.csv {lists}") == CommandResult {

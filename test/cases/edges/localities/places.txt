@@ -1,0 +1,10 @@
+England
+  Cornwall = Kernow
+    Wheal Kitty
+USA
+  Illinois
+    Springfield
+  Missouri
+    Springfield
+  New York
+    New York

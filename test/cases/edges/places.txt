@@ -1,0 +1,4 @@
+England
+  Cumbria = Cumberland
+  Derbyshire
+Brazil

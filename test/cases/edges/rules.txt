@@ -1,0 +1,4 @@
+Native elements: uncombined
+Sulfides: has S and lacks O
+Carbonates: has CO3
+Others: otherwise
