@@ -3,30 +3,15 @@
 specimens in several classes are common. The two class tables are compared with ones that are worked
 out here, and the other sections with the report that has every class."""
 import math
-import os
 import random
-import re
-import subprocess
+
+from harness import cells_of, run, sections_of
+from harness import write_catalog, write_places, write_rules, write_species
 
 METALS = ["Zn", "Ag", "Pb", "Cu", "Fe", "Au"]  # A class is named for its metal.
 PLACES = ["A", "AA", "AB", "B", "BA"]  # AB is in A.
 TABLES = ["Holdings by class", "Specimens by class and region"]
 NOTE = "A specimen counts once in each class that it has a species of."
-
-
-def write(name, lines):
-    with open(name, "w") as file:
-        file.writelines(f"{line}\n" for line in lines)
-
-
-def sections(options):
-    """Each section's lines, by its title."""
-    files = "catalog.csv --species species.csv --places places.txt --rules rules.txt"
-    report = subprocess.run(
-        [os.environ["PROGRAM"], *f"{files} {options}".split()],
-        check=True, stdout=subprocess.PIPE, encoding="utf-8",
-    ).stdout
-    return {lines[0]: lines[2:] for lines in map(str.splitlines, report.split("\n\n"))}
 
 
 def class_tables(classes, metal_of, specimens, depth, limit):
@@ -68,7 +53,7 @@ def class_tables(classes, metal_of, specimens, depth, limit):
     return holdings, [["Region", *columns], *rows] if rows and columns else [["None."]]
 
 
-write("places.txt", (" " * (len(place) - 1) + place for place in PLACES))
+write_places(" " * (len(place) - 1) + place for place in PLACES)
 
 rng = random.Random(1)
 for trial in range(300):
@@ -80,23 +65,21 @@ for trial in range(300):
     ]
 
     # Each class has a second rule, in the opposite order, which mustn't settle a tie.
-    write("rules.txt", [f"{c}: has {c}" for c in classes + classes[::-1]])
-    write("species.csv", ["name,status,formula,refers to"] + [
-        f"{species},species,{metal}S," for species, metal in metal_of.items()
-    ])
+    write_rules(f"{c}: has {c}" for c in classes + classes[::-1])
+    write_species((species, "species", f"{metal}S", "") for species, metal in metal_of.items())
 
     divider, mode = rng.choice([(";", ""), (" on ", "--read-labels")])
-    write("catalog.csv", ["number,minerals,locality"] + [
-        f"{at},{divider.join(sorted(names))},{place}" for at, (names, place) in enumerate(specimens)
-    ])
+    write_catalog(
+        (at, divider.join(sorted(names)), place) for at, (names, place) in enumerate(specimens)
+    )
 
     depth, limit = rng.randint(1, 2), rng.choice([1, 1, 2, 2, 3, 5, 6])
     options = f"--depth {depth} --top {rng.choice([1, 99])} {mode}"
-    full, short = sections(options), sections(f"{options} --classes {limit}")
+    full, short = sections_of(run(options)), sections_of(run(f"{options} --classes {limit}"))
     assert list(short) == list(full), trial
     for report, kept in [(full, len(classes)), (short, limit)]:
         for title, rows in zip(TABLES, class_tables(classes, metal_of, specimens, depth, kept)):
-            found = [re.split(r" {2,}", line.strip()) for line in report.pop(title)]
+            found = [cells_of(line.strip()) for line in report.pop(title)]
             expected = [[str(cell or ".") for cell in row] for row in rows]
             assert found == expected, (trial, title, found, expected)
     assert short == full, trial

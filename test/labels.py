@@ -2,11 +2,11 @@
 """Runs the built program with --read-labels on labels that are put together here from parts whose
 meanings are known, so that the report can be worked out without parsing anything."""
 import collections
-import csv
-import os
 import random
 import re
-import subprocess
+
+from harness import run, sections_of
+from harness import write_catalog, write_places, write_rules, write_species
 
 SPECIES = [f"S{n}" + "-(Ce)" * (n % 7 == 0) for n in range(40)]
 # A name's candidates are positions in SPECIES. Its species is None unless it resolves.
@@ -103,11 +103,6 @@ def make_label(pieces):
     return "".join(texts), [part for own in parts for part in own]
 
 
-def write_csv(name, rows):
-    with open(name, "w", newline="", encoding="utf-8") as file:
-        csv.writer(file).writerows(rows)
-
-
 def merged(mentions):
     """Turns each (wording, detail, specimen) into rows of (wording, detail, specimens)."""
     rows = {}
@@ -118,23 +113,17 @@ def merged(mentions):
 
 def check(specimens, top):
     """Each specimen is a list of labels."""
-    write_csv("catalog.csv", [("number", "minerals", "locality")] + [
+    write_catalog(
         (number, ";".join(text for text, _ in labels), "") for number, labels in enumerate(specimens)
-    ])
-    options = "catalog.csv --species species.csv --places places.txt --rules rules.txt".split()
-    report = subprocess.run(
-        [os.environ["PROGRAM"], *options, "--read-labels", "--top", str(top)],
-        check=True, stdout=subprocess.PIPE, encoding="utf-8", timeout=60,
-    ).stdout
-
-    def lines_of(title):
-        return report.split(f"\n{title}\n")[1].split("\n\n")[0].splitlines()[2:]
+    )
+    report = run(f"--read-labels --top {top}")
+    sections = sections_of(report)
 
     def compare(title, expected):
         # Each table's second column is a count, which is blank where a long row goes on below.
-        header = report.split(f"\n{title}\n")[1].split("\n", 2)[1]
+        header, *lines = sections[title]
         start, rows = header.find("Specimens"), []
-        for line in lines_of(title):
+        for line in lines:
             cells = [line[:start], line[start:start + 9], line[start + 9:]]
             if line.startswith("… and "):
                 break
@@ -166,7 +155,7 @@ def check(specimens, top):
                     starred.update(set(part.candidates) - own)
 
     assert re.search(rf"^Specimens with an unresolved name +{len(unsettled):,}$", report, re.M)
-    assert dict(line.split()[:2] for line in lines_of("Holdings by species")) == {
+    assert dict(line.split()[:2] for line in sections["Holdings by species"][1:]) == {
         SPECIES[n]: f"{count:,}" for n, count in held.items()}
     assert set(re.findall(r"(\S+)\*", report)) == {SPECIES[n] for n in starred if held[n] < 2}
     compare("Labels read in parts",
@@ -176,12 +165,12 @@ def check(specimens, top):
             [(text, f"{len(on):,}", f"{why}; see {few(on)}") for text, why, on in merged(unresolved)])
 
 
-write_csv("species.csv", [("name", "status", "formula", "refers to")] + [
+write_species(
     (text, status, "", "" if status == "species" else ";".join(SPECIES[n] for n in candidates))
     for text, status, candidates, _ in NAMES if status
-])
-write_csv("places.txt", [])
-write_csv("rules.txt", [])
+)
+write_places([])
+write_rules([])
 
 # With a --top this long, every species that has a star is shown.
 top = len(SPECIES)

@@ -2,11 +2,12 @@
 """Runs the built program on a national museum's worth of made-up data, and compares its tables
 with counts that are worked out here from what was generated, without parsing anything."""
 import collections
-import csv
 import os
 import random
 import re
-import subprocess
+
+from harness import cells_of, run, sections_of
+from harness import write_catalog, write_places, write_rules, write_species
 
 SPECIES = 6_000
 SPECIMENS = int(os.environ.get("SPECIMENS", 200_000))
@@ -20,14 +21,8 @@ CLASSES = {  # Each has the anion that its formulas end with, that anion's eleme
 }
 rng = random.Random(1)
 
-
-def write_csv(name, rows):
-    with open(name, "w", newline="", encoding="utf-8") as file:
-        csv.writer(file).writerows(rows)
-
-
 # The reference list. `meaning` has each name's species, or None if it mustn't be resolved.
-rows = [("name", "status", "formula", "refers to")]
+rows = []
 meaning, class_of, required, optional = {"Mud": None}, {}, {}, {}
 for n in range(SPECIES):
     name, fixed, choices = f"S{n}", rng.choice(METALS), rng.sample(METALS, 2)
@@ -42,18 +37,17 @@ for n in range(SPECIES):
         (f"A{n}", "old name", "", f"O{n}; S{(n + 1) % SPECIES}"),
     ]
     meaning.update({name: name, f"V{n}": name, f"O{n}": name, f"A{n}": None})
-write_csv("species.csv", rows)
+write_species(rows)
 
-with open("rules.txt", "w") as file:
-    file.writelines(f"{name}: {rule}\n" for name, (_, _, rule) in CLASSES.items())
+write_rules(f"{name}: {rule}" for name, (_, _, rule) in CLASSES.items())
 
 # Every country has the same names for its mines.
-with open("places.txt", "w") as file:
-    for country in range(200):
-        if country % 40 == 0:
-            file.write(f"Continent {country // 40}\n")
-        file.write(f"  Country {country}\n")
-        file.writelines(f"    Mine {mine}\n" for mine in range(100))
+outline = []
+for country in range(200):
+    if country % 40 == 0:
+        outline.append(f"Continent {country // 40}")
+    outline += [f"  Country {country}"] + [f"    Mine {mine}" for mine in range(100)]
+write_places(outline)
 
 rows, specimens, unresolved_names, unresolved_localities = [], [], [], []
 for number in range(SPECIMENS):
@@ -69,24 +63,14 @@ for number in range(SPECIMENS):
     unresolved_names.append({name.lower() for name in names if meaning[name] is None})
     unresolved_localities.append(set() if is_placed else {locality})
 rng.shuffle(rows)
-write_csv("catalog.csv", [("number", "minerals", "locality")] + rows)
+write_catalog(rows)
 
-
-def profile(*options):
-    files = "catalog.csv --species species.csv --places places.txt --rules rules.txt".split()
-    return subprocess.run(
-        [os.environ["PROGRAM"], *files, *options],
-        check=True, stdout=subprocess.PIPE, encoding="utf-8",
-    ).stdout
-
-
-report = profile()
+report = run()
 
 
 def table(title):
     """A section's rows of cells, by their first cell, without its column titles or its note."""
-    lines = report.split(f"\n{title}\n")[1].split("\n\n")[0].splitlines()[2:]
-    rows = [re.split(r" {2,}", line.strip()) for line in lines]
+    rows = [cells_of(line.strip()) for line in sections_of(report)[title][1:]]
     return {row[0].rstrip("*"): row[1:] for row in rows if len(row) > 1}
 
 
@@ -134,7 +118,7 @@ for number, species, _ in specimens:
 sole = {s: numbers[0] for s, numbers in bearers.items() if len(numbers) == 1}
 assert sole and {s: cells[0] for s, cells in table("Sole examples").items()} == sole
 
-report = profile("--classes", "2")
+report = run("--classes 2")
 sizes = collections.Counter(c for _, species, _ in specimens for c in {class_of[s] for s in species})
 kept = sorted(CLASSES, key=lambda name: -sizes[name])[:2]
 heading_of = {s: name if name in kept else "(other classes)" for s, name in class_of.items()}

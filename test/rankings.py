@@ -1,10 +1,10 @@
 #!/usr/bin/env python3
 """Runs the built program on many small made-up collections, where ties and gaps are common, and
 compares each ranking, row by row, with one that's worked out here."""
-import os
 import random
-import re
-import subprocess
+
+from harness import cells_of, run, sections_of
+from harness import write_catalog, write_places, write_rules, write_species
 
 SPECIES = {  # In alphabetical order, each with its formula, its class and its required elements.
     "Galena": ("PbS", "Sulfides", {"Pb", "S"}),
@@ -18,11 +18,6 @@ CLASSES = ["Sulfides", "Oxides", "(no class)"]
 ELEMENTS = ["O", "Si", "S", "Fe", "Au", "Pb"]
 GLANCE = {"Galena", "Sphalerite"}  # An ambiguous name.
 PLACES = ["A", "AA", "AAA", "AAB", "AB", "B", "BA", "BAA", "BB", "C"]  # AAB is in AA, which is in A.
-
-
-def write(name, lines):
-    with open(name, "w") as file:
-        file.writelines(f"{line}\n" for line in lines)
 
 
 def full_name(place):
@@ -81,10 +76,10 @@ def rankings(specimens, depth, top):
     }
 
 
-write("rules.txt", ["Sulfides: has S", "Oxides: has O"])
-write("places.txt", (" " * (len(place) - 1) + place for place in PLACES))
-write("species.csv", ["name,status,formula,refers to", "Glance,old name,,Galena; Sphalerite"] + [
-    f'{name},species,"{formula}",' for name, (formula, _, _) in reversed(SPECIES.items())
+write_rules(["Sulfides: has S", "Oxides: has O"])
+write_places(" " * (len(place) - 1) + place for place in PLACES)
+write_species([("Glance", "old name", "", "Galena; Sphalerite")] + [
+    (name, "species", formula, "") for name, (formula, _, _) in reversed(SPECIES.items())
 ])
 
 rng = random.Random(1)
@@ -93,21 +88,17 @@ for trial in range(300):
         (set(rng.sample([*SPECIES, "Glance"], rng.randrange(4))), rng.choice(PLACES + [""]))
         for _ in range(rng.choice([0, 1, 2, 5, 10]))  # With these sizes, no share is rounded.
     ]
-    write("catalog.csv", ["number,minerals,locality"] + [
-        f"{at},{';'.join(sorted(names))},{place}" for at, (names, place) in enumerate(specimens)
-    ])
+    write_catalog(
+        (at, ";".join(sorted(names)), place) for at, (names, place) in enumerate(specimens)
+    )
 
     depth, top = rng.randint(1, 3), rng.choice([1, 2, 99])
-    options = "catalog.csv --species species.csv --places places.txt --rules rules.txt"
-    report = subprocess.run(
-        [os.environ["PROGRAM"], *f"{options} --depth {depth} --top {top}".split()],
-        check=True, stdout=subprocess.PIPE, encoding="utf-8",
-    ).stdout
+    sections = sections_of(run(f"--depth {depth} --top {top}"))
 
     for title, rows in rankings(specimens, depth, top).items():
         ranked = sorted(rows, key=lambda row: -row[0])
         expected = [[str(cell or ".") for cell in cells] for _, cells in ranked[:top]]
-        lines = report.split(f"\n{title}\n")[1].split("\n\n")[0].splitlines()[2:]
-        found = [re.split(r" {2,}", line) for line in lines if "  " in line]
+        lines = sections[title][1:]
+        found = [cells_of(line) for line in lines if "  " in line]
         assert found == expected, (trial, title, found, expected)
         assert (f"… and {len(rows) - top} more" in lines) == (len(rows) > top), (trial, title)
