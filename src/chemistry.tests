@@ -1,3 +1,4 @@
+import ./fixtures { lowered }
 import ./formula as formulas
 
 // The required elements, a slash, and the optional ones.
@@ -61,14 +62,7 @@ fn Quantity.typed(self, typeface: Typeface) -> Text {
   match typeface {
     :plain => @text
     :bracketed => if self is :one { "" } else { "({@text})" }
-    :lowered => {
-      var text: Text = @text
-      for at, char in "₀₁₂₃₄₅₆₇₈₉₊₋ₓₙ".char_list() {
-        text = text.replace("0123456789+-xn"[at..at + 1], "{char}")
-      }
-
-      text
-    }
+    :lowered => lowered(@text)
   }
 }
 

@@ -1,3 +1,5 @@
+import ./fixtures { mistakes_from }
+
 const rules = """
   # The order matters.
   Oxides: species quartz; Limonite
@@ -59,11 +61,7 @@ test "otherwise takes every species that has a formula" {
 }
 
 fn mistakes_in(text: Str) -> Text {
-  _ = Classes.read(text, reference_with("Au")) catch e {
-    return e.list.map(each => "{each.line}: {each.problem}").join(" | ")
-  }
-
-  ""
+  mistakes_from(() => Classes.read(text, reference_with("Au")))
 }
 
 test mistakes_in {

@@ -1,6 +1,7 @@
 import ./catalog
 import ./classes { Classes }
 import ./collection { Collection }
+import ./input { Mistakes }
 import ./labels { Mode }
 import ./places { Places }
 import ./reference { Reference }
@@ -39,4 +40,28 @@ pub fn collection_of(
 // A section's lines below its column titles, with one space between words.
 pub fn rows_of(section: Str) -> List<Text> {
   section.lines()[3..].map(line => line.words().list().join(" "))
+}
+
+// The mistakes that a file's reader finds, each with its line. It's empty if there are none.
+pub fn mistakes_from<T: Owned>(read_file: fn() -> T fails Mistakes) -> Text {
+  _ = read_file() catch e {
+    return e.list.map(each => "{each.line}: {each.problem}").join(" | ")
+  }
+
+  ""
+}
+
+// The text with its digits and signs as superscripts.
+pub fn raised(text: Str) -> Text { typeset(text, "⁰¹²³⁴⁵⁶⁷⁸⁹⁺⁻") }
+
+// The text with its digits, its signs and each x and n as subscripts.
+pub fn lowered(text: Str) -> Text { typeset(text, "₀₁₂₃₄₅₆₇₈₉₊₋ₓₙ") }
+
+fn typeset(text: Str, typeface: Str) -> Text {
+  var spelling: Text = text
+  for at, char in typeface.char_list() {
+    spelling = spelling.replace("0123456789+-xn"[at..at + 1], "{char}")
+  }
+
+  spelling
 }

@@ -1,3 +1,5 @@
+import ./fixtures { lowered, raised }
+
 // Spells out the tree, with a bracket for each chain and a ? for a count that isn't a whole number.
 fn outline(formula: Formula) -> Text {
   match formula {
@@ -177,19 +179,6 @@ test "a count isn't thrown away as a charge" {
   expect read_as("CaCO³")
     == "a raised number has no sign: write a count as CO3, or a charge as Fe³⁺"
   expect read_as("Fe⁺³(O2-,F1-)") == "[Fe (O|F)]" and read_as("Fe²+O") == "[Fe O]"
-}
-
-fn raised(text: Str) -> Text { typeset(text, "⁰¹²³⁴⁵⁶⁷⁸⁹⁺⁻") }
-
-fn lowered(text: Str) -> Text { typeset(text, "₀₁₂₃₄₅₆₇₈₉₊₋") }
-
-fn typeset(text: Str, typeface: Str) -> Text {
-  var spelling: Text = text
-  for at, char in typeface.char_list() {
-    spelling = spelling.replace("0123456789+-"[at..at + 1], "{char}")
-  }
-
-  spelling
 }
 
 test "a group keeps its count, however it and its charge are typed" {

@@ -1,3 +1,5 @@
+import ./fixtures { mistakes_from }
+
 const outline = """
   # Two Cornwalls, two Georgias and two New Yorks.
   Europe
@@ -44,13 +46,7 @@ test where_is {
   " , "                           => "unrecorded"
 }
 
-fn mistakes_in(text: Str) -> Text {
-  _ = Places.read(text) catch e {
-    return e.list.map(each => "{each.line}: {each.problem}").join(" | ")
-  }
-
-  ""
-}
+fn mistakes_in(text: Str) -> Text { mistakes_from(() => Places.read(text)) }
 
 test mistakes_in {
   ""                      => ""

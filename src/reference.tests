@@ -1,3 +1,5 @@
+import ./fixtures { mistakes_from }
+
 const header = "name,status,formula,refers to\n"
 
 const list = """
@@ -52,13 +54,7 @@ test "a variety isn't a species, even if it has a formula" {
     == "Quartz Smithsonite Hemimorphite Schorl Elbaite Pyrope"
 }
 
-fn mistakes_in(rows: Str) -> Text {
-  _ = Reference.read(header + rows) catch e {
-    return e.list.map(each => "{each.line}: {each.problem}").join(" | ")
-  }
-
-  ""
-}
+fn mistakes_in(rows: Str) -> Text { mistakes_from(() => Reference.read(header + rows)) }
 
 test mistakes_in {
   ""                            => ""
