@@ -4,8 +4,9 @@ import ./label_tokens { Kind, Token }
 // `start` and `end` are positions among the tokens.
 pub data Piece { start: Int, end: Int, role: Role }
 
-// A piece is :questioned if it would be present, but for an afterthought that follows it.
-pub type Role = present | replaced | maybe_replaced | questioned
+// A piece is :doubtful if it may have been replaced along with an earlier one, or if an
+// afterthought follows it.
+pub type Role = present | replaced | doubtful
 
 fn divides(token: Token) -> Bool {
   token.depth == 0 and token.kind is :comma | :ampersand | :conjunction | :preposition | :after
@@ -35,6 +36,15 @@ spec fn directly_follows_after(tokens: [Token], start: Int) -> Bool {
 spec fn is_in_reach_of_after(tokens: [Token], start: Int) -> Bool {
   any at in 0..start {
     is_outside_brackets(tokens, at, :after)
+      and every later in at..start { not is_outside_brackets(tokens, later, :preposition) }
+  }
+}
+
+// Whether a replaced piece begins before `start`, with no "with", "on" or "in" since.
+spec fn follows_replaced_piece(tokens: [Token], start: Int) -> Bool {
+  any at in 0..start {
+    not is_divider(tokens, at)
+      and directly_follows_after(tokens, at)
       and every later in at..start { not is_outside_brackets(tokens, later, :preposition) }
   }
 }
@@ -85,20 +95,20 @@ fn is_questioned_by(piece: Piece, next: Piece, tokens: [Token]) -> Bool {
 pub fn divide(tokens: [Token]) -> List<Piece> {
   claim are_pieces_of(result, tokens)
 
-  // Nothing is present if just commas divide it from an afterthought, and nothing else is
-  // questioned.
+  // Nothing is present if just commas divide it from an afterthought. Nothing else is doubtful,
+  // unless it follows a replaced piece.
   claim every piece in result {
     if any next in result { next.casts_doubt_on(piece, tokens) } {
       piece.role is not :present
     } else {
-      piece.role is not :questioned
+      piece.role is not :doubtful or follows_replaced_piece(tokens, piece.start)
     }
   }
 
   var pieces = cut_at_dividers(tokens)
   for at in 1..pieces.size {
     if pieces[at - 1].role is :present and is_questioned_by(pieces[at - 1], pieces[at], tokens) {
-      pieces[at - 1].role = :questioned
+      pieces[at - 1].role = :doubtful
     }
   }
 
@@ -107,7 +117,10 @@ pub fn divide(tokens: [Token]) -> List<Piece> {
 
 fn cut_at_dividers(tokens: [Token]) -> List<Piece> {
   claim are_pieces_of(result, tokens)
-  claim every piece in result { piece.role is not :questioned }
+  claim every piece in result {
+    if piece.role is :doubtful { follows_replaced_piece(tokens, piece.start) }
+  }
+
   claim every at, piece in result {
     every earlier in 0..at { result[earlier].end < piece.start }
   }
@@ -124,16 +137,17 @@ fn cut_at_dividers(tokens: [Token]) -> List<Piece> {
 
     // The role is always the one that a piece at `start` should have.
     invariant role.suits(tokens, start)
+    invariant if role is :doubtful { follows_replaced_piece(tokens, start) }
 
     if not divides(token) { continue }
     if start < at {
       pieces.push(Piece { start, end: at, role })
-      if role is :replaced { role = :maybe_replaced }
+      if role is :replaced { role = :doubtful }
     }
 
     // An empty piece is ignored, so "after" is still waiting for the one that it replaced.
     if token.kind is :after { role = :replaced }
-    if token.kind is :preposition and role is :maybe_replaced { role = :present }
+    if token.kind is :preposition and role is :doubtful { role = :present }
     start = at + 1
   }
 

@@ -80,7 +80,7 @@ fn read_piece(label: Str, tokens: [Token], role: Role, reference: Reference) -> 
     return [Part { written: text_of(label, tokens), reading: :replaced }]
   }
 
-  if role is :maybe_replaced | :questioned or tokens.any(token => token.kind is :doubt(_)) {
+  if role is :doubtful or tokens.any(token => token.kind is :doubt(_)) {
     return [doubtful(label, tokens, reference)]
   }
 
