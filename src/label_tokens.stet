@@ -48,6 +48,8 @@ table kind_of_phrase(first: Str, second: Str) -> Kind? {
 // A word or a mark, with the key that it's compared by.
 data Word { start: Int, end: Int, key: Text }
 
+fn Word.is_square_bracket(self) -> Bool { @key is "[" | "]" }
+
 fn is_mark(char: Char) -> Bool { char is '(' | ')' | '[' | ']' | ',' | '&' | '?' }
 
 fn words_in(text: Str) -> List<Word> {
@@ -74,18 +76,19 @@ fn first_word_size(text: Str) -> Int {
 }
 
 // The listed names as a tree, with a branch for each word. The root comes first.
-pub type NameIndex { nodes: List<Node> }
+pub type NameIndex { nodes: List<Node>, has_square_brackets: Bool }
 
 data Node { next: Map<Text, Int> = Map(), meaning: Resolution? = none }
 
 pub fn NameIndex.of(reference: Reference) -> NameIndex {
-  var nodes: List<Node> = [Node {}]
+  var nodes: List<Node> = [Node {}], has_square_brackets = false
   for name in reference.names() {
     var at = 0
     for word in words_in(name) {
       unused = nodes.size
       at = nodes[at].next.get_or_insert(word.key, unused)
       if at == unused { nodes.push(Node {}) }
+      if word.is_square_bracket() { has_square_brackets = true }
     }
 
     // If names differ only in the spaces around a mark, their words don't say which is meant.
@@ -94,7 +97,7 @@ pub fn NameIndex.of(reference: Reference) -> NameIndex {
     nodes[at].meaning = if clashes { Resolution.unknown } else { meaning }
   }
 
-  NameIndex { nodes }
+  NameIndex { nodes, has_square_brackets }
 }
 
 // The longest listed name that the words begin with: how many words it has, and what it means.
@@ -109,33 +112,48 @@ fn NameIndex.longest_name(self, words: [Word]) -> (Int, Kind)? {
 }
 
 // Returns none if the label's brackets are unbalanced.
-pub fn tokens_in(written: Str, names: NameIndex) -> List<Token>? {
-  label = with_round_brackets(written, names)
-  if not is_balanced(label) { return none }
-  words = words_in(label)
-  var tokens = List<Token>(), at = 0
+pub fn tokens_in(label: Str, names: NameIndex) -> List<Token>? {
+  var words = words_in(label)
+  round_brackets(edit words, names)
+  if not is_balanced(words, word => kind_of(word.key).depth_change()) { return none }
+
+  // A listed name may take just one bracket of a pair, and leave the other without its partner.
+  var tokens = join_words(words, names)
+  if not is_balanced(tokens, token => token.kind.depth_change()) { return none }
+
+  read_suffixes_as_words(edit tokens, label)
+  tokens
+}
+
+// Makes each square bracket round, unless it's in a name that's listed just as it's written. This
+// comes before the words are joined, so that "Monazite-[Ce]" can be the listed "Monazite-(Ce)".
+fn round_brackets(edit words: [Word], names: NameIndex) {
+  may_be_listed = names.has_square_brackets and words.any(word => word.is_square_bracket())
+  var at = 0
+  while at < words.size {
+    if may_be_listed and names.longest_name(words[at..]) is some((length, _)) {
+      at += length
+    } else {
+      if words[at].key == "[" { words[at].key = "(" }
+      if words[at].key == "]" { words[at].key = ")" }
+      at += 1
+    }
+  }
+}
+
+// Makes one token of each listed name, each phrase and each other word.
+fn join_words(words: [Word], names: NameIndex) -> List<Token> {
+  var tokens = List<Token>(), at = 0, depth = 0
   while at < words.size {
     (length, kind) = first_token(words[at..], names)
-    tokens.push(Token { start: words[at].start, end: words[at + length - 1].end, kind })
+    next_depth = depth + kind.depth_change()
+    (start, end) = (words[at].start, words[at + length - 1].end)
+    tokens.push(Token { start, end, kind, depth: min(depth, next_depth) })
+    depth = next_depth
     at += length
   }
 
-  join_suffixes(label, try mark_brackets(tokens))
-}
-
-// Makes each square bracket round, unless it's in a listed name. Every offset stays the same.
-fn with_round_brackets(label: Str, names: NameIndex) -> Text {
-  if not label.has('[') and not label.has(']') { return label }
-  words = words_in(label)
-  var rounded = "", at = 0
-  while at < words.size {
-    name = names.longest_name(words[at..])
-    at += name?.0 else 1
-    text = label[rounded.size..words[at - 1].end]
-    rounded.add(if name is none { text.replace("[", "(").replace("]", ")") } else { text })
-  }
-
-  rounded
+  tokens
 }
 
 // How many of the words the first token takes, and its kind.
@@ -150,33 +168,27 @@ fn first_token(words: [Word], names: NameIndex) -> (Int, Kind) {
   (1, kind_of(words[0].key))
 }
 
-fn is_balanced(text: Str) -> Bool {
+fn Kind.depth_change(self) -> Int {
+  match self {
+    :open => 1
+    :close => -1
+    else => 0
+  }
+}
+
+fn is_balanced<T>(items: [T], depth_change: pure fn(T) -> Int) -> Bool {
   var depth = 0
-  for byte in text.bytes {
-    if byte == '(' { depth += 1 }
-    if byte == ')' { depth -= 1 }
+  for item in items {
+    depth += depth_change(item)
     if depth < 0 { return false }
   }
 
   depth == 0
 }
 
-// Returns none if a listed name has taken just one bracket of a pair.
-fn mark_brackets(take tokens: List<Token>) -> List<Token>? {
-  var depth = 0
-  for edit token in tokens {
-    if token.kind is :close { depth -= 1 }
-    if depth < 0 { return none }
-    token.depth = depth
-    if token.kind is :open { depth += 1 }
-  }
-
-  if depth == 0 { tokens } else { none }
-}
-
 // Brackets after a hyphen, as in "Monazite-(La)", and all that's in them are just more words of the
 // name. Only doubt keeps its meaning there.
-fn join_suffixes(label: Str, take tokens: List<Token>) -> List<Token> {
+fn read_suffixes_as_words(edit tokens: [Token], label: Str) {
   var suffix_depth: Int? = none
   for edit token in tokens {
     opens_suffix = token.kind is :open and label[..token.start].trim_end().ends_with("-")
@@ -185,6 +197,4 @@ fn join_suffixes(label: Str, take tokens: List<Token>) -> List<Token> {
     if token.kind is :close and suffix_depth == token.depth { suffix_depth = none }
     if token.kind is not :doubt(_) { token.kind = :word }
   }
-
-  tokens
 }

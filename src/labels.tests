@@ -191,6 +191,11 @@ test "square brackets stand for a listed name's round ones, but not the other wa
     == "Ore [a] = Pyrite | Ore (a) = Galena"
 }
 
+test "a name that's listed with square brackets beats a longer one that needs them round" {
+  expect parts_with("Ore [a] on b", "Ore [a],synonym,,Pyrite\nOre (a) on b,synonym,,Galena")
+    == "Ore [a] = Pyrite | b = unknown"
+}
+
 table Scrap   | text: Str {
   quartz      | "Quartz"
   amethyst    | "Amethyst"
