@@ -1,16 +1,14 @@
 // Finds the two names in a piece of a label such as "Quartz var. Amethyst".
-import ./label_tokens
+import ./label_tokens { Token }
 
 // How many names a piece has, going by its "var." and its brackets.
 pub type Shape = single | pair(Pair) | several
 
-pub data Pair { first: [label_tokens.Token], second: [label_tokens.Token], is_variety: Bool }
+pub data Pair { first: [Token], second: [Token], is_variety: Bool }
 
-fn joins_names(token: label_tokens.Token) -> Bool {
-  token.depth == 0 and token.kind is :variety | :open
-}
+fn joins_names(token: Token) -> Bool { token.depth == 0 and token.kind is :variety | :open }
 
-pub fn shape_of(tokens: [label_tokens.Token]) -> Shape {
+pub fn shape_of(tokens: [Token]) -> Shape {
   joint = tokens.find_where(joins_names) else return :single
   if tokens.count(joins_names) > 1 { return :several }
 

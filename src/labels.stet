@@ -1,8 +1,8 @@
 // Says what a label means. A label is what stands between semicolons in the catalog.
 import ./label_pieces { Role, divide }
+import ./label_shapes { Pair, shape_of }
 import ./label_tokens { NameIndex, Token, tokens_in }
 import ./reference { Reference, Resolution, SpeciesId }
-import ./label_shapes
 
 pub type Mode = whole | in_parts(NameIndex)
 
@@ -70,7 +70,7 @@ fn read_piece(label: Str, tokens: [Token], role: Role, reference: Reference) -> 
 
   // The piece is kept as it's written, unless it's a variety's two names, which are both kept.
   claim (result is [only] and only.written == text_of(label, tokens))
-    or (label_shapes.shape_of(tokens) is :pair(pair)
+    or (shape_of(tokens) is :pair(pair)
       and pair.is_variety
       and result is [first, second]
       and first.written == text_of(label, pair.first)
@@ -84,19 +84,14 @@ fn read_piece(label: Str, tokens: [Token], role: Role, reference: Reference) -> 
     return [doubtful(label, tokens, reference)]
   }
 
-  match label_shapes.shape_of(tokens) {
+  match shape_of(tokens) {
     :single => [look_up(label, tokens, reference)]
     :pair(pair) => read_pair(label, tokens, pair, reference)
     :several => [doubtful(label, tokens, reference)]
   }
 }
 
-fn read_pair(
-  label: Str,
-  tokens: [Token],
-  pair: label_shapes.Pair,
-  reference: Reference,
-) -> List<Part> {
+fn read_pair(label: Str, tokens: [Token], pair: Pair, reference: Reference) -> List<Part> {
   first = resolve(label, pair.first, reference)
   second = resolve(label, pair.second, reference)
   if pair.is_variety and second is :unknown {
