@@ -1,4 +1,4 @@
-// Reads a chemical formula into a tree of what it's made of.
+// Reads a chemical formula into a tree of what it's made of. This file has the grammar.
 part formula_spelling, formula_refusals, formula_amounts
 
 import scan { Scanner }
@@ -19,39 +19,16 @@ const digits = ascii_set("0123456789")
 const spaces = ascii_set(" ")
 
 pub fn parse(text: Str) -> Formula {
-  if ends_in_polytype(text) {
-    fail Unreadable {
-      reason: "its ending names a polytype: leave that out, or write a range as Fe(2-3)C",
-    }
-  }
+  spelling = Spelling.of(text)
+  refuse_unclear_spelling(spelling)
 
-  if has_raised_count(text) {
-    fail Unreadable {
-      reason: "a raised number has no sign: write a count as CO3, or a charge as Fe³⁺",
-    }
-  }
-
-  plain = plain_spelling(text)
-  if has_mistyped_water(plain) {
-    fail Unreadable { reason: "H20 has a zero for the letter O" }
-  }
-
-  if has_decimal_comma(plain) {
-    fail Unreadable { reason: "a comma between digits is unclear: write 1.5, ·2H2O or (CO3, 2Cl)" }
-  }
-
-  var input = scan.new(plain)
+  var input = scan.new(spelling.plain)
   options = parse_options(edit input) catch TooDeep(_) {
     fail Unreadable { reason: "its brackets are nested too deeply" }
   }
 
   if not input.is_at_end() { fail unexpected(input, "expected an element") }
-
-  // Without brackets, nothing says how much of `Zn,FeS` is interchangeable.
-  if options.size > 1 and options.any(option => option is not :atom(_, _)) {
-    fail Unreadable { reason: "interchangeable parts need brackets, and water needs a dot" }
-  }
-
+  refuse_unbracketed_choice(options)
   choice_of(options)
 }
 
@@ -85,7 +62,7 @@ fn parse_chain(edit input: Scanner) -> Formula {
   loop {
     input.skip_while(spaces)
     part = parse_part(edit input) else break
-    amount = parse_suffix(edit input, part)
+    amount = parse_amount_and_charge(edit input, part)
     parts.push(with_presence(with_count(part, amount.count), amount))
   }
 
@@ -105,22 +82,25 @@ fn parse_part(edit input: Scanner) -> Formula? {
   }
 
   if input.peek_byte() is not some('A'..='Z') { return none }
-  if input.rest.bytes is ['I' | 'V', 'I' | 'V', ..] and input.rest.get(2) is not some('a'..='w') {
-    fail unexpected(input, "expected an oxidation state written as Fe(II)")
-  }
+  refuse_bare_numeral(input)
 
   for size in [3, 2, 1] {
     symbol = input.rest.first_bytes(size)
     element = elements.from_symbol(symbol) else continue
 
     // A mistyped symbol, such as Fn or Ci, mustn't pass for a shorter one.
-    if input.rest.get(symbol.size) is some('a'..='w') { break }
+    if continues_symbol(input.rest[symbol.size..]) { break }
     _ = input.eat(symbol)
     return :atom(element, 1)
   }
 
   fail unexpected(input, "unknown element")
 }
+
+// Whether the text begins with a small letter that belongs to the symbol before it. x, y and z
+// don't, as they begin an amount, as in `Nax`. n can be an amount too, but `Fn` is likelier to be
+// a slip for Fe or Zn.
+fn continues_symbol(rest: Str) -> Bool { rest.get(0) is some('a'..='w') }
 
 fn choice_of(take options: List<Formula>) -> Formula {
   if options.size == 1 { options[0] } else { :choice(options) }

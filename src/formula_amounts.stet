@@ -15,27 +15,12 @@ const oxidation_states: List<Text> = [
 ]
 
 // Reads what follows a part: its amount, with a charge on either side.
-fn parse_suffix(edit input: Scanner, part: Formula) -> Amount {
+fn parse_amount_and_charge(edit input: Scanner, part: Formula) -> Amount {
   start = input
-  count = count_before_sign(part, input.rest)
-  if count is none { skip_charge(edit input) }
+  if count_before_sign(part, input.rest) is none { skip_charge(edit input) }
   amount = parse_amount(edit input, is_leading: false)
   skip_charge(edit input)
-
-  suffix = input.text_since(start.offset())
-  if has_group(part) and (suffix.contains("(I)") or suffix.contains("(V)")) {
-    fail Unreadable {
-      reason: "(I) or (V) after a group is unclear: write the element without brackets",
-    }
-  }
-
-  if suffix.has('^') or suffix.ends_with(")") { return amount }
-
-  refuse_joining_sign(start, suffix)
-  if count is some(number) and number.size > 1 and amount.count is not none {
-    fail unexpected(start, "expected a count and a charge written as O3^2-^")
-  }
-
+  refuse_unclear_charge(start, input.text_since(start.offset()), part, amount)
   amount
 }
 
@@ -66,8 +51,10 @@ fn skip_charge(edit input: Scanner) {
   if number.size > 1 or number == "0" or ahead.eat_while(signs).is_empty() { return }
   if has_caret {
     _ = ahead.eat("^")
-  } else if continues_amount(input.rest[ahead.offset() - input.offset() - 1..]) {
-    return
+  } else {
+    // The sign that was just read may belong to an amount, as in `1-x`. It's one byte long.
+    last_sign = ahead.offset() - 1
+    if continues_amount(ahead.text[last_sign..]) { return }
   }
 
   input = ahead
