@@ -15,6 +15,9 @@ pub type Collection {
   pub readonly class_of: List<ClassId>,  // By SpeciesId.
   pub readonly by_species: Tally<SpeciesId>,
   pub readonly by_class: Tally<ClassId>,
+  pub readonly listed: List<SpeciesId>,  // In alphabetical order, as are the next two.
+  pub readonly held: List<SpeciesId>,
+  pub readonly missing: List<SpeciesId>,
   possibly_hidden: Set<SpeciesId>,
 }
 
@@ -50,6 +53,9 @@ pub fn Collection.new(
   class_of = reference.species.map(species => classes.classify(species))
   by_species = tally.count(specimens, specimen => specimen.species)
   by_class = tally.count(specimens, specimen => classes_of(specimen, class_of))
+  listed = in_alphabetical_order(reference)
+  held = listed.filter(id => by_species.of(id) > 0)
+  missing = listed.filter(id => by_species.of(id) == 0)
   possibly_hidden = Set.of(specimens.flat_map(specimen => other_candidates(specimen)))
   Collection {
     reference,
@@ -59,8 +65,17 @@ pub fn Collection.new(
     class_of,
     by_species,
     by_class,
+    listed,
+    held,
+    missing,
     possibly_hidden,
   }
+}
+
+fn in_alphabetical_order(reference: Reference) -> List<SpeciesId> {
+  List
+    .filled_by(reference.species.size, id => id)
+    .sorted_by(id => text_search.fold(reference.species[id].name))
 }
 
 fn classes_of(specimen: Specimen, class_of: [ClassId]) -> List<ClassId> {
@@ -88,15 +103,6 @@ pub fn Collection.hedged_name(self, id: SpeciesId) -> Text {
 pub fn Collection.species_name(self, id: SpeciesId) -> Str { @reference.species[id].name }
 
 pub fn Collection.class_name(self, id: SpeciesId) -> Str { @classes.names[@class_of[id]] }
-
-// Every listed species, in alphabetical order.
-pub fn Collection.listed(self) -> List<SpeciesId> {
-  List
-    .filled_by(@reference.species.size, id => id)
-    .sorted_by(id => text_search.fold(@species_name(id)))
-}
-
-pub fn Collection.is_held(self, id: SpeciesId) -> Bool { @by_species.of(id) > 0 }
 
 pub fn Collection.held_classes(self) -> List<ClassId> { @by_class.keys().sorted() }
 

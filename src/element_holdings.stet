@@ -16,9 +16,8 @@ pub fn by_element(collection: Collection) -> Text {
 }
 
 fn element_table(collection: Collection, elements_of: pure fn(SpeciesId) -> List<Element>) -> Text {
-  species = collection.listed()
-  listed = tally.count(species, elements_of)
-  held = tally.count(species.filter(id => collection.is_held(id)), elements_of)
+  listed = tally.count(collection.listed, elements_of)
+  held = tally.count(collection.held, elements_of)
   specimens = tally.count(collection.specimens, each => each.species.flat_map(elements_of))
 
   rows: List<List<Text>> = held.keys()

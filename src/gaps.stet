@@ -8,17 +8,13 @@ import ./reference { SpeciesId }
 import ./regions { Regions }
 import ./tally
 
-fn missing_species(collection: Collection) -> List<SpeciesId> {
-  collection.listed().filter(id => not collection.is_held(id))
-}
-
 // Names the first few of some missing species.
 fn some_names(collection: Collection, species: [SpeciesId], top: Int) -> Text {
   layout.first_few(species, top, id => collection.hedged_name(id))
 }
 
 pub fn in_classes(collection: Collection, top: Int) -> Text {
-  missing = missing_species(collection)
+  missing = collection.missing
   by_class = missing.group_by(id => collection.class_of[id])
   ranked = by_class.keys().sorted_by(class => (-by_class[class].size, class))
   columns = [words("Class"), numbers("Missing"), words("Species")]
@@ -39,9 +35,8 @@ pub fn in_classes(collection: Collection, top: Int) -> Text {
 
 // An element that's only optional in a held species is still a gap, as the specimen may have none.
 pub fn in_elements(collection: Collection, top: Int) -> Text {
-  missing = missing_species(collection)
-  held = collection.listed().filter(id => collection.is_held(id))
-  covered = Set.of(held.flat_map(id => collection.required_elements(id)))
+  missing = collection.missing
+  covered = Set.of(collection.held.flat_map(id => collection.required_elements(id)))
   wanted = tally.count(missing, id => collection.required_elements(id))
   ranked = wanted.keys()
     .filter(element => not covered.has(element))

@@ -6,26 +6,23 @@ import ./tally
 
 pub fn overview(collection: Collection) -> Text {
   specimens = collection.specimens
-  listed = collection.listed()
   rows: List<(Str, Int)> = [
     ("Specimens", specimens.size),
     ("  with one species", specimens.count(each => each.species.size == 1)),
     ("  with several species", specimens.count(each => each.species.size > 1)),
     ("  with no resolved species", specimens.count(each => each.species.is_empty())),
     ("Specimens with an unresolved name", specimens.count(each => each.has_unresolved_name())),
-    ("Species listed", listed.size),
-    ("  held", listed.count(id => collection.is_held(id))),
-    ("  held in a sole example", listed.count(id => collection.by_species.of(id) == 1)),
+    ("Species listed", collection.listed.size),
+    ("  held", collection.held.size),
+    ("  held in a sole example", collection.held.count(id => collection.by_species.of(id) == 1)),
   ]
 
   layout.section("Mineral collection profile", layout.totals(rows))
 }
 
 pub fn by_class(collection: Collection, headings: Headings) -> Text {
-  species = collection.listed()
-  held_species = species.filter(id => collection.is_held(id))
-  listed = tally.count(species, id => [headings.for_class(collection.class_of[id])])
-  held = tally.count(held_species, id => [headings.for_class(collection.class_of[id])])
+  listed = tally.count(collection.listed, id => [headings.for_class(collection.class_of[id])])
+  held = tally.count(collection.held, id => [headings.for_class(collection.class_of[id])])
 
   var rows = List<List<Text>>()
   for heading in headings.all {
@@ -55,7 +52,7 @@ pub fn by_class(collection: Collection, headings: Headings) -> Text {
 }
 
 pub fn by_species(collection: Collection) -> Text {
-  rows: List<List<Text>> = collection.listed().filter(id => collection.is_held(id)).map(id => [
+  rows: List<List<Text>> = collection.held.map(id => [
     collection.species_name(id),
     count(collection.by_species.of(id)),
     collection.class_name(id),

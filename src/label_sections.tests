@@ -18,6 +18,6 @@ test "every replaced part is listed, and none is held or starred" {
   expect rows_of(replaced(collection, 1)) == ["pyrite 2 2, …", "Glance 1 1"]
   expect collection.by_species.keys().map(id => "{collection.species_name(id)}")
     == ["Gold", "Quartz"]
-  expect not collection.listed().any(id => collection.may_be_hidden(id))
+  expect not collection.listed.any(id => collection.may_be_hidden(id))
   expect not collection.specimens.any(specimen => specimen.has_unresolved_name())
 }

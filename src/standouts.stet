@@ -35,7 +35,7 @@ pub fn richest_places(collection: Collection, top: Int) -> Text {
 
 pub fn most_repeated(collection: Collection, top: Int) -> Text {
   places = tally.count(finds_in(collection).keys(), ((_, id)) => [id])
-  ranked = collection.listed()
+  ranked = collection.listed
     .filter(id => collection.by_species.of(id) > 1)
     .sorted_by(id => -collection.by_species.of(id))
   columns = [words("Species"), numbers("Specimens"), numbers("Share"), numbers("Places")]
@@ -73,7 +73,7 @@ pub fn sole_examples(collection: Collection) -> Text {
     for id in specimen.species { bearers[id] = at }
   }
 
-  sole = collection.listed().filter(id => collection.by_species.of(id) == 1)
+  sole = collection.listed.filter(id => collection.by_species.of(id) == 1)
   rows: List<List<Text>> = sole.map(id => {
     specimen = collection.specimens[bearers[id]]
     [collection.hedged_name(id), specimen.number, locality_of(specimen)]

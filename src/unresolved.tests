@@ -51,7 +51,7 @@ test "a doubtful part is listed as it's written, and stars what it could be" {
     "Pyrite or Glance 1 doubtful: Galena, Sphalerite, …; see 1",
   ]
 
-  expect collection.listed().map(id => collection.hedged_name(id))
+  expect collection.listed.map(id => collection.hedged_name(id))
     == ["Galena*", "Gold", "Pyrite*", "Quartz", "Sphalerite*"]
 }
 
