@@ -13,6 +13,8 @@ pub type Regions {
   pub readonly specimens: Tally<PlaceId>,
   pub readonly species: Tally<PlaceId>,
   pub readonly by_class: Tally<(PlaceId, ClassId)>,
+  unplaced_specimens: Int,
+  unplaced_species: Int,  // How many species those specimens bear.
   depth: Int,
 }
 
@@ -29,6 +31,10 @@ pub fn Regions.of(collection: Collection, depth: Int) -> Regions {
       .flat_map(region => specimen.species.map(id => (region, id)))
   })
 
+  unplaced = collection.specimens.filter_map(specimen => {
+    if specimen.origin is :place(_) { none } else { specimen.species }
+  })
+
   Regions {
     all: List.filled_by(places.size, id => id).filter(id => places[id].depth <= depth),
     specimens: tally.count(collection.specimens, each => regions_of(each, collection, depth)),
@@ -37,6 +43,8 @@ pub fn Regions.of(collection: Collection, depth: Int) -> Regions {
       regions_of(specimen, collection, depth)
         .flat_map(region => specimen.species.map(id => (region, collection.class_of[id])))
     }),
+    unplaced_specimens: unplaced.size,
+    unplaced_species: Set.of(unplaced.flat_map(species => species)).size,
     depth,
   }
 }
@@ -72,14 +80,12 @@ pub fn by_region(collection: Collection, regions: Regions) -> Text {
     count(regions.species.of(region)),
   ])
 
-  unplaced = collection.specimens.filter(specimen => specimen.origin is not :place(_))
-  if not unplaced.is_empty() {
-    species = Set.of(unplaced.flat_map(specimen => specimen.species))
+  if regions.unplaced_specimens > 0 {
     rows.push([
       "(no place)",
-      count(unplaced.size),
-      layout.percent(unplaced.size, total),
-      count(species.size),
+      count(regions.unplaced_specimens),
+      layout.percent(regions.unplaced_specimens, total),
+      count(regions.unplaced_species),
     ])
   }
 

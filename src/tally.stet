@@ -1,4 +1,6 @@
-// Counts things under headings. Every count of specimens in the report is made here.
+// Counts things under many headings at once, such as specimens under their classes. An item may
+// give one heading twice, and still counts once there. A single total, such as the specimens with
+// no place, runs no such risk, and is a plain `count` of the list.
 
 pub type Tally<K: Key> { counts: Map<K, Int> }
 
