@@ -33,12 +33,7 @@ pub type Origin = place(PlaceId) | conflicting | unresolved | unrecorded
 
 data Entry { number: Text, names: List<Text>, locality: Text, may_hide_rows: Bool }
 
-pub fn read(
-  text: Str,
-  reference: Reference,
-  places: Places,
-  mode: Mode = :whole,
-) -> List<Specimen> {
+pub fn read(text: Str, reference: Reference, places: Places, mode: Mode) -> List<Specimen> {
   specimens_of(read_entries(text), reference, places, mode)
 }
 

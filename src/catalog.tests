@@ -12,7 +12,7 @@ const outline = "England\n  Cornwall\n  Devon\nPeru"
 fn specimens_in(rows: Str) -> Text {
   reference = Reference.read(species_list)
   places = Places.read(outline)
-  read("number,minerals,locality\n{rows}", reference, places)
+  read("number,minerals,locality\n{rows}", reference, places, :whole)
     .map(specimen => {
       names = specimen.species.map(id => reference.species[id].name).join("+")
       origin = if specimen.origin is :place(id) { places.all[id].name } else { "{specimen.origin}" }

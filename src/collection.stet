@@ -3,6 +3,7 @@ import text_search
 import ./catalog { Specimen }
 import ./classes { ClassId, Classes }
 import ./elements { Element }
+import ./labels { Mode }
 import ./places { Places }
 import ./reference { Reference, SpeciesId }
 import ./tally { Tally }
@@ -12,6 +13,7 @@ pub type Collection {
   pub readonly classes: Classes,
   pub readonly places: Places,
   pub readonly specimens: List<Specimen>,
+  pub readonly mode: Mode,               // How the specimens' labels were read.
   pub readonly class_of: List<ClassId>,  // By SpeciesId.
   pub readonly by_species: Tally<SpeciesId>,
   pub readonly by_class: Tally<ClassId>,
@@ -26,6 +28,7 @@ pub fn Collection.new(
   take classes: Classes,
   take places: Places,
   take specimens: List<Specimen>,
+  take mode: Mode,
 ) -> Collection {
   // What's counted is the catalog's own specimens, unchanged.
   claim identical(result.specimens, old specimens)
@@ -62,6 +65,7 @@ pub fn Collection.new(
     classes,
     places,
     specimens,
+    mode,
     class_of,
     by_species,
     by_class,

@@ -34,7 +34,7 @@ pub fn collection_of(
   places = Places.read(hierarchy)
   mode = Mode.of(reads_labels, reference)
   specimens = catalog.read("{header}\n{rows}", reference, places, mode)
-  Collection.new(reference, Classes.read(rules, reference), places, specimens)
+  Collection.new(reference, Classes.read(rules, reference), places, specimens, mode)
 }
 
 // A section's lines below its column titles, with one space between words.

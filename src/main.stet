@@ -57,9 +57,8 @@ fn run(options: Options) {
   mode = Mode.of(options.read_labels, reference)
   specimens = load(options.catalog, text => catalog.read(text, reference, places, mode))
 
-  collection = Collection.new(reference, classes, places, specimens)
-  profile =
-    report.write(collection, options.depth, options.top, options.read_labels, options.classes)
+  collection = Collection.new(reference, classes, places, specimens, mode)
+  profile = report.write(collection, options.depth, options.top, options.classes)
   io.with_stdout(printer => printer(profile)) catch e {
     fail Refusal { exit_code: output_lost_code, messages: ["the report is incomplete: {e.text()}"] }
   }

@@ -9,13 +9,7 @@ import ./regions { Regions }
 import ./standouts
 import ./unresolved
 
-pub fn write(
-  collection: Collection,
-  depth: Int,
-  top: Int,
-  reads_labels: Bool = false,
-  class_limit: Int? = none,
-) -> Text {
+pub fn write(collection: Collection, depth: Int, top: Int, class_limit: Int?) -> Text {
   counts = Regions.of(collection, depth)
   headings = Headings.of(collection, class_limit)
   var sections: List<Text> = [
@@ -35,7 +29,7 @@ pub fn write(
     holdings.by_species(collection),
   ]
 
-  if reads_labels {
+  if collection.mode is :in_parts(_) {
     sections.push(label_sections.read_in_parts(collection, top))
     sections.push(label_sections.replaced(collection, top))
   }

@@ -60,7 +60,7 @@ fn report_of(rows: [Row]) -> Text {
     "{row.number},{row.labels.map(label => label.text).join(";")},\"{row.site.text}\"\n"
   })
 
-  write(collection_of(lines.join(""), outline), 2, 9)
+  write(collection_of(lines.join(""), outline), 2, 9, none)
 }
 
 fn section_of(report: Str, title: Str) -> Text {
@@ -156,7 +156,7 @@ test "all that can't be resolved is counted and listed, and nothing else is" (ro
 
 test "--top shortens the examples, and hides no unresolved wording" {
   lines = List.filled_by(30, at => "{at},Mud{at},Mars{at}\n")
-  report = write(collection_of(lines.join("")), 2, 1)
+  report = write(collection_of(lines.join("")), 2, 1, none)
   expect rows_of(section_of(report, "Unresolved names")).size == 30
   expect rows_of(section_of(report, "Unresolved localities")).size == 30
 }
