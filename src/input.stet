@@ -1,6 +1,7 @@
 // What the readers of the curator's four files share.
 import csv
 import unicode
+import ./stray_quotes
 
 pub data Mistake { line: Int, problem: Text }
 
@@ -48,12 +49,13 @@ fn read_rows(text: Str, columns: [Str]) -> List<Row> {
     line = reader.line
     if reader.row.size != names.size {
       mistakes.push(Mistake { line, problem: "{csv.ErrorKind.wrong_cell_count.message()}" })
-    } else if has_swallowed_row(reader.row, separator) {
+    } else if stray_quotes.must_refuse(reader.row, separator) {
       problem = "a lone quote, such as a ditto mark, joins this row to the next"
       mistakes.push(Mistake { line, problem })
     } else {
       cells = positions.map(at => tidy(reader.row[at]))
-      rows.push(Row { line, cells, may_hide_rows: looks_like_several_rows(reader.row, separator) })
+      may_hide_rows = stray_quotes.may_hide_rows(reader.row, separator)
+      rows.push(Row { line, cells, may_hide_rows })
     }
   }
 
@@ -92,32 +94,6 @@ fn find_columns(names: [Text], columns: [Str], line: Int) -> List<Int> {
 
   refuse_any(mistakes)
   positions
-}
-
-// A ditto mark and another quote in its column are valid CSV, for one quoted cell that holds all
-// that's between them. That cell begins with the tail of one row, and ends with the head of
-// another.
-fn has_swallowed_row(row: [Text], separator: Ascii) -> Bool {
-  for column, cell in row {
-    (_, some(last_line)) = cell.cut_last('\n') else continue
-    tail = cell.cut('\n').0.split(separator).list()
-    head = last_line.split(separator).list()
-    lone_quotes = [tail[0], head[head.size - 1]].count(beside => unicode.trim(beside).is_empty())
-    if lone_quotes > 0 and tail.size >= row.size - column and head.size > column { return true }
-
-    // Two lone quotes are sign enough, even if one of their rows is short.
-    if lone_quotes == 2 and (tail.size > 1 or head.size > 1) { return true }
-  }
-
-  false
-}
-
-// Whether two of the row's lines each have enough separators to be a row. It could still be one
-// long cell, so this is only a hint. The row has all of the header's columns.
-fn looks_like_several_rows(row: [Text], separator: Ascii) -> Bool {
-  if not row.any(cell => cell.has('\n')) { return false }
-  mark = "{Char(separator)}"
-  row.join(mark).lines().count(line => line.count(mark) >= row.size - 1) >= 2
 }
 
 // Returns each line that isn't blank or a comment, with its number. A lone CR ends a line too.

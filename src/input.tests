@@ -23,67 +23,6 @@ expect name_key("TÜRKİYE") != name_key("Türkiye") and name_key("KIRKA") != na
 expect split_names("a; ;b c ;", ';') == ["a", "b c"]
 expect content_lines("\u{feff}a\r\n \n  # note\n b") == [(1, "a"), (4, " b")]
 
-test "a row that ditto marks would swallow is refused" {
-  text = each("a,b,c\n1,x,\"\n2,y,\"\n3,z,", "a,b,c\n1,\",x\n2,\",y", "a,b,c\n\",1,x\n\",2,y")
-  expect read_sheet(text.replace(",", each(",", ";", "\t")).replace("\n", each("\n", "\r\n")), [
-    "a",
-  ]) fails Mistakes {
-    list: [
-      Mistake {
-        line: 2,
-        problem: "a lone quote, such as a ditto mark, joins this row to the next",
-      },
-    ],
-  }
-}
-
-test "a cell may still have several lines, or a quoted ditto mark" {
-  notes = each("one, two,\nthree, four", "\nsee the label\n", `""`, ", ,")
-  expect read_sheet("a,b,c\n1,x,\"{notes}\"\n2,y,", ["a"]).map(row => row.cells) == [["1"], ["2"]]
-}
-
-test "a ditto mark that pairs with any other quote is refused" {
-  rows =
-    each("1,x,\" \n2,y,\"", "1,x,\"\n2,y,3\"", "1,\"; x,z\n2,\",z", "1,x,\"p, q\n2,y,z\n3,y,\"")
-  expect read_sheet("a,b,c\n{rows}", ["a"]) fails Mistakes { list: [Mistake { line: 2, .. }] }
-}
-
-test "a cell that begins and ends with a line break isn't a ditto mark" {
-  expect read_sheet("a,b,c\n1,x,\"\nCornwall, England, Europe\n\"", ["c"])
-    == [Row { line: 2, cells: ["Cornwall, England, Europe"], may_hide_rows: true }]
-}
-
-type Few = Int where 0 <= it <= 3
-
-test "no row is lost to a ditto mark, in any column" (before: Few, after: Few, between: Few) {
-  separator = each(",", ";", "\t")
-  if before + after == 0 { return }  // Each of the curator's sheets has several columns.
-
-  header = List.filled_by(before + after + 1, at => "c{at}").join(separator) + "\n"
-  left = "x{separator}".repeat(before)
-  right = "{separator}x".repeat(after) + "\n"
-  others = "{left}x{right}".repeat(between)
-  for ditto in [`"`, `" `, ` "`] {
-    for other in [`"`, `" `, ` "`, `3"`, `"Peru`, `" and gold`] {
-      for (upper, lower) in [(ditto, other), (other, ditto)] {
-        for ending in ["\n", "\r\n"] {
-          text = "{header}{left}{upper}{right}{others}{left}{lower}{right}".replace("\n", ending)
-          loses_rows = (read_sheet(text, ["c0"]).size != between + 2) catch _ { false }
-          expect not loses_rows
-        }
-      }
-    }
-  }
-
-  // The same sheet is read in full if the quotes are around one cell's lines.
-  for cell in ["one\ntwo", "\none, two, three\n", "one,\ntwo"] {
-    expect read_sheet("{header}{left}\"{cell}\"{right}{others}", ["c0"]).size == between + 1
-  }
-}
-
-// The second ditto mark's row is short.
-expect read_sheet("a,b,c\n1,x,\"\n2,y,z\n3,\"", ["a"]) fails Mistakes { .. }
-
 test "a column that isn't used doesn't get a sheet refused" {
   text =
     each("a;b;size (l, w, h, cm)\n1;2;3", "\"old\nnumber\";a;b\n0;1;2", "a,b,Notes,notes\n1,2,,")

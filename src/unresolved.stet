@@ -117,12 +117,12 @@ fn query_table<K: Key, T: Copy + Owned>(
   layout.table_of([words(title), numbers("Specimens"), words("Why")], rows)
 }
 
-table Oddity   | title: Str {
-  no_mineral   | "No mineral is named"
-  no_locality  | "No locality is given"
-  several_rows | "Several rows have one number"
-  conflicting  | "Its rows disagree on the place"
-  hidden_rows  | "A cell may hide other rows"
+table Oddity    | title: Str {
+  no_mineral    | "No mineral is named"
+  no_locality   | "No locality is given"
+  several_rows  | "Several rows have one number"
+  conflicting   | "Its rows disagree on the place"
+  may_hide_rows | "A cell may hide other rows"
 }
 
 fn Oddity.applies_to(self, specimen: Specimen) -> Bool {
@@ -131,14 +131,14 @@ fn Oddity.applies_to(self, specimen: Specimen) -> Bool {
     :no_locality => specimen.origin is :unrecorded
     :several_rows => specimen.record.rows > 1
     :conflicting => specimen.origin is :conflicting
-    :hidden_rows => specimen.record.may_hide_rows
+    :may_hide_rows => specimen.record.may_hide_rows
   }
 }
 
 fn Oddity.numbers_in(self, specimens: [Specimen]) -> List<Text> {
   // A specimen whose cell may hide other rows is always listed.
   claim every specimen in specimens {
-    if self is :hidden_rows and specimen.record.may_hide_rows { result.has(specimen.number) }
+    if self is :may_hide_rows and specimen.record.may_hide_rows { result.has(specimen.number) }
   }
 
   specimens.filter_map(each => if @applies_to(each) { each.number } else { none })
