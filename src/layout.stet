@@ -14,41 +14,56 @@ pub fn numbers(title: Str) -> Column { Column { title, align: :right } }
 
 pub fn section(title: Str, body: Str) -> Text { "{title}\n{"=".repeat(title.size)}\n{body}" }
 
+// A row whose first cell is indented by `level` steps, to show what it's inside.
+pub data IndentedRow { level: Int, cells: List<Text> }
+
+fn IndentedRow.indent(self) -> Text { "  ".repeat(@level) }
+
 pub fn table_of(columns: [Column], rows: [List<Text>]) -> Text {
-  if rows.is_empty() { return "None.\n" }
-  titles = columns.map(column => column.title)
-  unicode.format_table(
-    [titles] + rows.flat_map(row => wrapped(row)),
-    columns.map(column => column.align),
-  )
+  align_columns(columns, rows.flat_map(row => wrap_row(row)))
 }
 
-// A long cell goes on in the rows below. The last column isn't padded, so only there can a long
-// word, such as a formula, stay whole without widening every other row.
-fn wrapped(row: [Text]) -> List<List<Text>> {
+// A row is wrapped before it's indented, so a name is wrapped alike at every level, and each of its
+// lines shows that level.
+pub fn indented_table(columns: [Column], rows: [IndentedRow]) -> Text {
+  align_columns(columns, rows.flat_map(row => {
+    var lines = wrap_row(row.cells)
+    for edit line in lines { line[0].insert(0, row.indent()) }
+    lines
+  }))
+}
+
+fn align_columns(columns: [Column], take lines: List<List<Text>>) -> Text {
+  if lines.is_empty() { return "None.\n" }
+  lines.insert(0, columns.map(column => column.title))
+  unicode.format_table(lines, columns.map(column => column.align))
+}
+
+// Returns the row's lines, since a long cell goes on below. The last column isn't padded, so only
+// there can a long word, such as a formula, stay whole without widening every other row.
+fn wrap_row(row: [Text]) -> List<List<Text>> {
   if row.all(cell => fits(cell)) { return [copy row] }
 
   last = row.size - 1
-  cells = row[..last].map(cell => padded_lines(cell)) + [wrap_at_spaces(row[last])]
+  cells = row[..last].map(cell => wrap_cutting_words(cell)) + [wrap_keeping_words(row[last])]
   height = cells.map(lines => lines.size).max() else panic("a row has a cell")
   List.filled_by(height, at => cells.map(lines => lines.get(at) else ""))
 }
 
-// An indent takes none of a cell's room, so a name is wrapped alike at every level.
-fn fits(cell: Str) -> Bool { unicode.display_width(cell.trim_start()) <= cell_width }
+fn fits(cell: Str) -> Bool { unicode.display_width(cell) <= cell_width }
 
-// Each line has the cell's indent, since that's all that shows a region's level.
-fn padded_lines(cell: Str) -> List<Text> {
-  (indent, text) = unicode.split_prefix_where(cell, char => char == ' ')
-  wrap_at_spaces(text).flat_map(line => cut_to_fit(line)).map(line => "{indent}{line}")
-}
-
-fn wrap_at_spaces(cell: Str) -> List<Text> {
+// Breaks a cell only at spaces, so a word that's too long sticks out.
+fn wrap_keeping_words(cell: Str) -> List<Text> {
   if fits(cell) { return [cell] }
   wrapping.at_spaces(cell, F64(cell_width), word => F64(unicode.display_width(word)))
 }
 
-fn cut_to_fit(line: Str) -> List<Text> {
+// Breaks a cell at spaces, and then inside any word that's too long.
+fn wrap_cutting_words(cell: Str) -> List<Text> {
+  wrap_keeping_words(cell).flat_map(line => cut_between_chars(line))
+}
+
+fn cut_between_chars(line: Str) -> List<Text> {
   var pieces: List<Text> = [""], room = cell_width
   for char in line.chars {
     width = unicode.display_width("{char}")
@@ -77,7 +92,7 @@ pub fn ranking<T>(columns: [Column], items: [T], top: Int, row_of: fn(T) -> List
 }
 
 // Splits a table that's too wide for the page into several, which all begin with its first column.
-pub fn wide_table(columns: [Column], rows: [List<Text>]) -> Text {
+pub fn wide_table(columns: [Column], rows: [IndentedRow]) -> Text {
   if rows.is_empty() or columns.size < 2 { return table_of(columns, []) }
 
   var panels = List<List<Int>>(), room = 0
@@ -92,14 +107,24 @@ pub fn wide_table(columns: [Column], rows: [List<Text>]) -> Text {
     room -= width
   }
 
-  panels
-    .map(panel => table_of(panel.map(at => columns[at]), rows.map(row => panel.map(at => row[at]))))
-    .join("\n")
+  panels.map(panel => panel_table(columns, rows, panel)).join("\n")
 }
 
-fn column_width(columns: [Column], rows: [List<Text>], at: Int) -> Int {
+// A table of just the columns at these positions.
+fn panel_table(columns: [Column], rows: [IndentedRow], panel: [Int]) -> Text {
+  indented_table(
+    panel.map(at => columns[at]),
+    rows.map(row => IndentedRow { level: row.level, cells: panel.map(at => row.cells[at]) }),
+  )
+}
+
+fn column_width(columns: [Column], rows: [IndentedRow], at: Int) -> Int {
   var width = unicode.display_width(columns[at].title)
-  for row in rows { width = max(width, unicode.display_width(row[at])) }
+  for row in rows {
+    indent = if at == 0 { row.indent().size } else { 0 }
+    width = max(width, indent + unicode.display_width(row.cells[at]))
+  }
+
   width
 }
 
@@ -140,7 +165,8 @@ test percent {
 
 test "a wide table is split, and keeps every column" {
   titles = ["a", "b", "c"].map(letter => letter.repeat(50))
-  lines = wide_table([words("Name")] + titles.map(title => words(title)), [["x", "1", "2", "3"]])
+  row = IndentedRow { level: 0, cells: ["x", "1", "2", "3"] }
+  lines = wide_table([words("Name")] + titles.map(title => words(title)), [row])
   expect lines.lines().map(line => line.words().list().join(" "))
     == ["Name {titles[0]} {titles[1]}", "x 1 2", "", "Name {titles[2]}", "x 3"]
 }

@@ -3,7 +3,7 @@ import ./catalog { Specimen }
 import ./class_headings { Headings }
 import ./classes { ClassId }
 import ./collection { Collection }
-import ./layout { count, numbers, words }
+import ./layout { IndentedRow, count, numbers, words }
 import ./places { PlaceId, lies_in }
 import ./tally { Tally }
 
@@ -66,41 +66,41 @@ fn regions_of(specimen: Specimen, collection: Collection, depth: Int) -> List<Pl
 // The regions that have any specimens, in the outline's order.
 pub fn Regions.represented(self) -> List<PlaceId> { @all.filter(id => @specimens.of(id) > 0) }
 
-fn indented_name(collection: Collection, region: PlaceId) -> Text {
+fn region_row(collection: Collection, region: PlaceId, take counts: List<Text>) -> IndentedRow {
   place = collection.places.all[region]
-  "  ".repeat(place.depth - 1) + place.name
+  IndentedRow { level: place.depth - 1, cells: [place.name] + counts }
 }
 
 pub fn by_region(collection: Collection, regions: Regions) -> Text {
   total = collection.specimens.size
-  var rows: List<List<Text>> = regions.represented().map(region => [
-    indented_name(collection, region),
+  var rows = regions.represented().map(region => region_row(collection, region, [
     count(regions.specimens.of(region)),
     layout.percent(regions.specimens.of(region), total),
     count(regions.species.of(region)),
-  ])
+  ]))
 
   if regions.unplaced_specimens > 0 {
-    rows.push([
+    cells: List<Text> = [
       "(no place)",
       count(regions.unplaced_specimens),
       layout.percent(regions.unplaced_specimens, total),
       count(regions.unplaced_species),
-    ])
+    ]
+    rows.push(IndentedRow { level: 0, cells })
   }
 
   columns = [words("Region"), numbers("Specimens"), numbers("Share"), numbers("Species")]
-  layout.section("Holdings by region", layout.table_of(columns, rows))
+  layout.section("Holdings by region", layout.indented_table(columns, rows))
 }
 
 pub fn by_class_and_region(collection: Collection, regions: Regions, headings: Headings) -> Text {
   shown = headings.all.filter(heading => headings.specimens_under(heading, collection) > 0)
   others = joined_by_region(collection, headings, regions.depth)
   rows = regions.represented().map(region => {
-    [indented_name(collection, region)] + shown.map(heading => match heading {
+    region_row(collection, region, shown.map(heading => match heading {
       :own(class) => count(regions.by_class.of((region, class)))
       :others => count(others.of(region))
-    })
+    }))
   })
 
   columns = [words("Region")] + shown.map(heading => numbers(heading.title(collection)))
