@@ -113,32 +113,57 @@ fn NameIndex.longest_name(self, words: [Word]) -> (Int, Kind)? {
 
 // Returns none if the label's brackets are unbalanced.
 pub fn tokens_in(label: Str, names: NameIndex) -> List<Token>? {
+  listed = listed_square_brackets(label, names)
+  if not is_balanced(label.size, at => bracket_at(label, at, listed)?.depth_change else 0) {
+    return none
+  }
+
+  // Brackets are made round before names are found, so "Monazite-[Ce]" is "Monazite-(Ce)".
   var words = words_in(label)
-  round_brackets(edit words, names)
-  if not is_balanced(words, word => kind_of(word.key).depth_change()) { return none }
+  for edit word in words {
+    if word.is_square_bracket() and bracket_at(label, word.start, listed) is some(bracket) {
+      word.key = bracket.round
+    }
+  }
 
   // A listed name may take just one bracket of a pair, and leave the other without its partner.
   var tokens = join_words(words, names)
-  if not is_balanced(tokens, token => token.kind.depth_change()) { return none }
+  if not is_balanced(tokens.size, at => tokens[at].kind.depth_change()) { return none }
 
   read_suffixes_as_words(edit tokens, label)
   tokens
 }
 
-// Makes each square bracket round, unless it's in a name that's listed just as it's written. This
-// comes before the words are joined, so that "Monazite-[Ce]" can be the listed "Monazite-(Ce)".
-fn round_brackets(edit words: [Word], names: NameIndex) {
-  may_be_listed = names.has_square_brackets and words.any(word => word.is_square_bracket())
-  var at = 0
-  while at < words.size {
-    if may_be_listed and names.longest_name(words[at..]) is some((length, _)) {
-      at += length
-    } else {
-      if words[at].key == "[" { words[at].key = "(" }
-      if words[at].key == "]" { words[at].key = ")" }
-      at += 1
-    }
+table Bracket | round: Str | depth_change: Int {
+  open        | "("        | 1
+  close       | ")"        | -1
+}
+
+// A square bracket is read as a round one, unless its offset is among those in listed names.
+fn bracket_at(label: Str, offset: Int, listed: Set<Int>) -> Bracket? {
+  match label[offset] {
+    '(' | '[' if not listed.has(offset) => :open
+    ')' | ']' if not listed.has(offset) => :close
+    else => none
   }
+}
+
+// The offsets of the square brackets that are in listed names, as the label is written. Few lists
+// have such a name, and the others need no search.
+fn listed_square_brackets(label: Str, names: NameIndex) -> Set<Int> {
+  if not names.has_square_brackets or not (label.has('[') or label.has(']')) { return Set() }
+
+  words = words_in(label)
+  var offsets = Set<Int>(), name_end = 0
+  for at, word in words {
+    if at >= name_end and names.longest_name(words[at..]) is some((length, _)) {
+      name_end = at + length
+    }
+
+    if at < name_end and word.is_square_bracket() { offsets.add(word.start) }
+  }
+
+  offsets
 }
 
 // Makes one token of each listed name, each phrase and each other word.
@@ -176,10 +201,10 @@ fn Kind.depth_change(self) -> Int {
   }
 }
 
-fn is_balanced<T>(items: [T], depth_change: pure fn(T) -> Int) -> Bool {
+fn is_balanced(size: Int, depth_change_at: pure fn(Int) -> Int) -> Bool {
   var depth = 0
-  for item in items {
-    depth += depth_change(item)
+  for at in 0..size {
+    depth += depth_change_at(at)
     if depth < 0 { return false }
   }
 
