@@ -4,7 +4,7 @@ import ./catalog { Specimen }
 import ./classes { ClassId, Classes }
 import ./elements { Element }
 import ./labels { Mode }
-import ./places { Places }
+import ./places { PlaceId, Places }
 import ./reference { Reference, SpeciesId }
 import ./tally { Tally }
 
@@ -17,6 +17,7 @@ pub type Collection {
   pub readonly class_of: List<ClassId>,  // By SpeciesId.
   pub readonly by_species: Tally<SpeciesId>,
   pub readonly by_class: Tally<ClassId>,
+  pub readonly finds: Tally<(PlaceId, SpeciesId)>,
   pub readonly listed: List<SpeciesId>,  // In alphabetical order, as are the next two.
   pub readonly held: List<SpeciesId>,
   pub readonly missing: List<SpeciesId>,
@@ -56,6 +57,7 @@ pub fn Collection.new(
   class_of = reference.species.map(species => classes.classify(species))
   by_species = tally.count(specimens, specimen => specimen.species)
   by_class = tally.count(specimens, specimen => classes_of(specimen, class_of))
+  finds = tally.count(specimens, specimen => finds_of(specimen))
   listed = in_alphabetical_order(reference)
   held = listed.filter(id => by_species.of(id) > 0)
   missing = listed.filter(id => by_species.of(id) == 0)
@@ -69,6 +71,7 @@ pub fn Collection.new(
     class_of,
     by_species,
     by_class,
+    finds,
     listed,
     held,
     missing,
@@ -88,6 +91,12 @@ fn classes_of(specimen: Specimen, class_of: [ClassId]) -> List<ClassId> {
   }
 
   specimen.species.map(id => class_of[id])
+}
+
+// A find is a species at the smallest place that a specimen's locality matches.
+fn finds_of(specimen: Specimen) -> List<(PlaceId, SpeciesId)> {
+  :place(place) = specimen.origin else return []
+  specimen.species.map(id => (place, id))
 }
 
 // The species that a specimen's unresolved names could mean, apart from those it's known to bear.

@@ -4,22 +4,11 @@ import text_search
 import ./catalog { Specimen }
 import ./collection { Collection }
 import ./layout { count, numbers, words }
-import ./places { PlaceId }
 import ./reference { SpeciesId }
-import ./tally { Tally }
-
-// A find is a species at the smallest place that a specimen's locality matches.
-type Finds = Tally<(PlaceId, SpeciesId)>
-
-fn finds_in(collection: Collection) -> Finds {
-  tally.count(collection.specimens, specimen => {
-    :place(place) = specimen.origin else return []
-    specimen.species.map(id => (place, id))
-  })
-}
+import ./tally
 
 pub fn richest_places(collection: Collection, top: Int) -> Text {
-  species = tally.count(finds_in(collection).keys(), ((place, _)) => [place])
+  species = tally.count(collection.finds.keys(), ((place, _)) => [place])
   specimens = tally.count(collection.specimens, specimen => {
     if specimen.origin is :place(place) { [place] } else { [] }
   })
@@ -34,7 +23,7 @@ pub fn richest_places(collection: Collection, top: Int) -> Text {
 }
 
 pub fn most_repeated(collection: Collection, top: Int) -> Text {
-  places = tally.count(finds_in(collection).keys(), ((_, id)) => [id])
+  places = tally.count(collection.finds.keys(), ((_, id)) => [id])
   ranked = collection.listed
     .filter(id => collection.by_species.of(id) > 1)
     .sorted_by(id => -collection.by_species.of(id))
@@ -48,7 +37,7 @@ pub fn most_repeated(collection: Collection, top: Int) -> Text {
 }
 
 pub fn repeats_from_one_place(collection: Collection, top: Int) -> Text {
-  finds = finds_in(collection)
+  finds = collection.finds
   ranked = finds.keys()
     .filter(find => finds.of(find) > 1)
     .sorted_by(
