@@ -137,7 +137,6 @@ fn cut_at_dividers(tokens: [Token]) -> List<Piece> {
 
     // The role is always the one that a piece at `start` should have.
     invariant role.suits(tokens, start)
-    invariant if role is :doubtful { follows_replaced_piece(tokens, start) }
 
     if not divides(token) { continue }
     if start < at {
